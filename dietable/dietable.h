@@ -1,0 +1,34 @@
+/* dietable: the lab's table of capillary die calibrations.
+ *
+ * A table is a text file with one entry on each line, and # starts a comment:
+ *
+ *     # serial  bore (mm)  length (mm)
+ *     D-105     1.0        5.0
+ *
+ * Loading only indexes the serials. The rest of an entry is read when it's looked up.
+ */
+#ifndef DIETABLE_H
+#define DIETABLE_H
+
+typedef struct dt_table dt_table;
+
+typedef struct {
+  const char *serial; /* As the table spells it. It's valid until dt_free. */
+  double bore_mm;
+  double length_mm;
+} dt_die;
+
+typedef enum { DT_FOUND, DT_NOT_LISTED, DT_LISTED_TWICE } dt_status;
+
+/* Returns NULL, and sets errno, if the file can't be read. */
+dt_table *dt_load(const char *path);
+
+/* Finds a die, ignoring the case of its serial. Several threads may look up at once.
+ *
+ * ABORTS THE PROCESS if the entry is damaged, that is, if what follows its serial isn't two
+ * decimal numbers below 1e12. It doesn't check that those numbers make sense for a die. */
+dt_status dt_lookup(const dt_table *table, const char *serial, dt_die *die);
+
+void dt_free(dt_table *table);
+
+#endif

@@ -1,0 +1,48 @@
+// These tests call the real C library, in its sandbox. A crash of the library fails any test here,
+// so damaged entries are left to the scripts in test/.
+import sim
+import tasks
+
+fn load_dies() -> Table { Table.load(grants.readable("testdata/dies.txt")) }
+
+test "a die is found by its serial" {
+  dies = load_dies()
+  expect dies.find("A5") == Die { serial: "A5", bore: 1, length: 5 }
+  expect dies.find("A10") == Die { serial: "A10", bore: 1, length: 10 }
+  expect dies.find("A20") == Die { serial: "A20", bore: 1, length: 20 }
+  expect dies.find("INCH") == Die { serial: "INCH", bore: 1.5875, length: 25.4 }
+}
+
+test "the library ignores case, and returns the table's spelling" {
+  expect load_dies().find("a5").serial == "A5"
+}
+
+test "a serial that isn't listed exactly once has no die" {
+  dies = load_dies()
+  expect dies.find(each("", "A", "A50", "#", "serial", "A5\0", "A5 1.0")) fails :not_listed
+  expect dies.find(each("TWICE", "twice")) fails :listed_twice
+}
+
+test "a table may be empty" {
+  dies = Table.load(grants.readable("testdata/empty.txt"))
+  expect dies.find("A5") fails :not_listed
+}
+
+test "a table may have a byte-order mark, CR LF and no last line ending" {
+  dies = Table.load(grants.readable("testdata/windows.txt"))
+  expect dies.find("FIRST").length == 5 and dies.find("LAST").length == 10
+}
+
+test "a table that can't be read is a failure" {
+  expect Table.load(grants.readable("testdata")) fails glue.LibraryError {
+    message: "Is a directory",
+  }
+}
+
+test "an impossible die is never returned" {
+  dies = load_dies()
+  serial = each("STUBBY", "NO-BORE", "NEGATIVE")
+  sim.allow_panics(1)
+  expect tasks.isolated(() => dies.find(serial)) fails tasks.StopReport { reason: :panic, .. }
+  expect dies.find("A5").length == 5
+}

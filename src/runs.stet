@@ -1,0 +1,101 @@
+// Reads a run file, which is a header and then a piston speed and a pressure on each line:
+//
+//     melt: LDPE at 190 C
+//     serial: D-105
+//     bore_mm: 1.0
+//     barrel_mm: 15
+//     # mm/min  MPa
+//     2.0       3.61
+
+import ./die_table { Millimeters }
+
+pub type Diameter = Millimeters where it > 0
+
+type MillimetersPerMinute = Decimal(6)
+pub type Speed = MillimetersPerMinute where it > 0
+
+pub type Pascals = Int where it > 0
+type Millionths = Int where it > 0
+
+pub data Header { melt: Text, serial: Text, bore: Diameter, barrel: Diameter }
+pub data Reading { speed: Speed, pressure: Pascals }
+pub data Run { header: Header, readings: List<Reading> }
+
+pub type Field = melt | serial | bore_mm | barrel_mm
+
+pub type Mistake =
+  | unknown_field(line: Int)
+  | repeated(line: Int, Field)
+  | late_field(line: Int)
+  | bad_reading(line: Int)
+  | missing(Field)
+  | not_a_diameter(Field)
+  | no_readings
+
+pub fn Mistake.message(self) -> Text {
+  match self {
+    :unknown_field(line) => "line {line}: a header has only melt, serial, bore_mm and barrel_mm"
+    :repeated(line, field) => "line {line}: {field.name} is given twice"
+    :late_field(line) => "line {line}: the header has to come before the readings"
+    :bad_reading(line) => "line {line}: expected a speed and a pressure, both above zero"
+    :missing(field) => "the header has no {field.name}"
+    :not_a_diameter(field) => "{field.name} isn't a number above zero"
+    :no_readings => "it has no readings"
+  }
+}
+
+// Reads a positive number in millionths. It rounds as die_table.c does, so that a bore which is
+// written alike in a header and in the die table always agrees.
+fn parse_millionths(text: Str) -> Millionths? {
+  number = try text.to_float()
+  Millionths.of(try (number * 1e6).round().to_int())
+}
+
+fn parse_reading(line: Str) -> Reading? {
+  [speed, pressure] = line.words().list() else return none
+  Reading {
+    speed: MillimetersPerMinute.units(try parse_millionths(speed)),
+    pressure: try parse_millionths(pressure),
+  }
+}
+
+fn text_of(fields: Map<Field, Text>, field: Field) -> Text {
+  text = fields.get(field) else fail Mistake.missing(field)
+  if text.is_empty() { fail Mistake.missing(field) }
+  text
+}
+
+fn diameter_of(fields: Map<Field, Text>, field: Field) -> Diameter {
+  units = parse_millionths(text_of(fields, field)) else fail Mistake.not_a_diameter(field)
+  Millimeters.units(units)
+}
+
+pub fn parse(text: Str) -> Run {
+  var fields = Map<Field, Text>(), readings = List<Reading>()
+  for index, untrimmed in text.trim_prefix("\u{feff}").lines() {
+    line = untrimmed.trim()
+    number = index + 1
+
+    // A comment takes a whole line, or the melts "PP #1" and "PP #2" would be taken for one.
+    if line.is_empty() or line.starts_with("#") { continue }
+
+    if line.cut(':') is (name, some(value)) {
+      field = Field.from_name(name.trim()) else fail Mistake.unknown_field(number)
+      if not readings.is_empty() { fail Mistake.late_field(number) }
+      if fields.has(field) { fail Mistake.repeated(number, field) }
+      fields[field] = value.trim()
+    } else {
+      readings.push(parse_reading(line) else fail Mistake.bad_reading(number))
+    }
+  }
+
+  header = Header {
+    melt: text_of(fields, :melt),
+    serial: text_of(fields, :serial),
+    bore: diameter_of(fields, :bore_mm),
+    barrel: diameter_of(fields, :barrel_mm),
+  }
+
+  if readings.is_empty() { fail Mistake.no_readings }
+  Run { header, readings }
+}

@@ -11,7 +11,7 @@ import ./die_table { Millimeters }
 
 pub type Diameter = Millimeters where it > 0
 
-type MillimetersPerMinute = Decimal(6)
+pub type MillimetersPerMinute = Decimal(6)
 pub type Speed = MillimetersPerMinute where it > 0
 
 pub type Pascals = Int where it > 0

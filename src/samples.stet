@@ -9,7 +9,13 @@ const steps_per_decade = 100.0
 pub type Setup { pub readonly header: Header, pub readonly die: Die }
   claim @header.serial == @die.serial and @header.bore == @die.bore
 
-pub data Sample { setup: Frozen<Setup>, reading: Reading }
+pub type Sample {
+  pub readonly setup: Frozen<Setup>,
+  pub readonly reading: Reading,
+  pub readonly step: Int,
+}
+  // The step is 100 log10 of the apparent rate, rounded.
+  claim (100.0 * @apparent_rate().log10()).round().to_int() == @step
 
 // Samples are only combined if they have the same condition.
 pub data Condition { melt: Text, bore: Millimeters, step: Int }
@@ -28,7 +34,10 @@ pub fn of_run(run: Run, die: Die) -> List<Sample> {
   if run.header.serial != die.serial { fail Mismatch.serial(die.serial) }
   if run.header.bore != die.bore { fail Mismatch.bore(die.bore) }
   setup = Frozen.of(Setup { header: run.header, die })
-  run.readings.map(reading => Sample { setup, reading })
+  run.readings.map(reading => {
+    rate = apparent_rate(reading.speed, run.header.barrel, run.header.bore)
+    Sample { setup, reading, step: nearest_step(rate) }
+  })
 }
 
 // The wall shear rate of a Newtonian fluid, in 1/s. That's 32 Q / (pi bore^3), where the piston
@@ -45,8 +54,6 @@ pub fn Sample.apparent_rate(self) -> F64 {
   apparent_rate(@reading.speed, @setup.header.barrel, @setup.header.bore)
 }
 
-pub fn Sample.step(self) -> Int { nearest_step(@apparent_rate()) }
-
 pub fn Sample.condition(self) -> Condition {
-  Condition { melt: @setup.header.melt, bore: @setup.die.bore, step: @step() }
+  Condition { melt: @setup.header.melt, bore: @setup.die.bore, step: @step }
 }

@@ -1,0 +1,70 @@
+import ./die_table { Millimeters }
+import ./lab { sample }
+
+fn fit(samples: [Sample]) -> Point {
+  condition = samples[0].condition()
+  correct(condition, samples.filter(each => each.condition() == condition))
+}
+
+fn problem_of(samples: [Sample]) -> Problem? {
+  _ = fit(samples) catch problem { return problem }
+  none
+}
+
+test "the line through two dies gives the entrance pressure and the wall stress" {
+  point = fit([sample(20, 9000), sample(5, 3000)])
+  expect point.entrance_pressure == 1000.0 and point.wall_stress == 100.0
+  expect point.apparent_rate.is_near(30.0, 1e-9)
+  expect point.dies.map(die => die.serial) == ["1x5", "1x20"]
+}
+
+test "the line is against length over bore" {
+  point = fit([sample(10, 3000, bore: 2), sample(40, 9000, bore: 2)])
+  expect point.entrance_pressure == 1000.0 and point.wall_stress == 100.0
+}
+
+test "scattered readings get the least-squares line" {
+  point = fit([sample(10, 5000), sample(20, 9600), sample(30, 13_000)])
+  expect point.entrance_pressure == 1200.0 and point.wall_stress == 100.0
+}
+
+test "repeated readings all count, and their die is named once" {
+  point = fit([sample(5, 2900), sample(20, 9000), sample(5, 3100)])
+  expect point.entrance_pressure == 1000.0 and point.dies.size == 2
+}
+
+test "rates that differ within a step give their geometric mean" {
+  point = fit([sample(5, 3000, speed: 1), sample(20, 9000, speed: 1.010025)])
+  expect point.apparent_rate.is_near(30.0 * 1.005, 1e-9)
+}
+
+test "it takes two dies of different lengths" {
+  expect fit([sample(5, 3000)]) fails :one_length
+  expect fit([sample(5, 3000), sample(5, 3100)]) fails :one_length
+  expect fit([sample(5, 3000), sample(5, 3100, serial: "twin")]) fails :one_length
+  expect fit([sample(5, 3000, serial: "A"), sample(20, 9000, serial: "A")]) fails :one_length
+}
+
+test "a negative entrance pressure is refused, however small" {
+  expect problem_of([sample(10, 3000), sample(20, 7000)]) == :negative_entrance(-1000.0)
+  expect problem_of([sample(10, 30_000_000), sample(20, 60_000_001)]) == :negative_entrance(-1.0)
+}
+
+test "pressure has to rise with length" {
+  expect fit([sample(5, 3000), sample(20, each(3000, 2999))]) fails :no_wall_stress
+}
+
+test "readings on a line give that line exactly, even through zero" (lengths: [u32], slope: u16) {
+  entrance = each(0, 1, 2_000_000)
+  rise = Int(slope) + 1
+  all_lengths = lengths.map(length => Int(length) + 3_000_000) + [1_000_001, 2_000_003]
+  point = fit(all_lengths.map(units => sample(Millimeters.units(units), entrance + rise * units)))
+  expect point.entrance_pressure == F64(entrance)
+  expect point.wall_stress == F64(rise) * 250_000.0
+}
+
+test "the largest lengths and pressures don't overflow" {
+  most = Int.max_value()
+  point = fit([sample(2, most - 1), sample(Millimeters.units(most), most)])
+  expect point.entrance_pressure == F64(most) and point.wall_stress > 0.0
+}

@@ -1,0 +1,20 @@
+// Makes samples for the tests of other modules.
+import ./die_table { Die, Millimeters }
+import ./runs { Diameter, Header, Pascals, Reading, Run, Speed }
+import ./samples { Sample }
+
+// With this barrel and a 1 mm bore, the apparent rate is 30 times the speed.
+const barrel: Diameter = 15
+
+pub fn sample(
+  length: Millimeters,
+  pressure: Pascals,
+  speed: Speed = 1,
+  bore: Diameter = 1,
+  melt: Str = "PP",
+  serial: Str? = none,
+) -> Sample {
+  die = Die { serial: serial else "{F64(bore)}x{F64(length)}", bore, length }
+  header = Header { melt, serial: die.serial, bore, barrel }
+  samples.of_run(Run { header, readings: [Reading { speed, pressure }] }, die)[0]
+}

@@ -19,6 +19,7 @@ pub type Sample {
 
 // Samples are only combined if they have the same condition.
 pub data Condition { melt: Text, bore: Millimeters, step: Int }
+pub Condition is Ordered
 
 // How a run's header disagrees with its die's calibration, and what the calibration says.
 pub type Mismatch = serial(Text) | bore(Millimeters)

@@ -1,0 +1,126 @@
+import random
+import ./die_table { Millimeters }
+import ./lab { sample }
+import ./runs { MillimetersPerMinute }
+
+test "a point with a negative entrance pressure doesn't shape its neighbors' slopes" {
+  curves = of_samples([
+    sample(10, 9000, speed: 4),
+    sample(20, 17_000, speed: 4),
+    sample(10, 3000, speed: 2),
+    sample(20, 7000, speed: 2),
+    sample(10, 5000, speed: 1),
+    sample(20, 9000, speed: 1),
+  ])
+  expect curves.corrected.map(each => each.point.wall_stress) == [100.0, 200.0]
+  expect curves.corrected.all(each => each.slope.is_near(0.5, 1e-12))
+  expect curves.omissions.map(each => each.reason) == [:bagley(:negative_entrance(-1000.0))]
+}
+
+test "rates on either side of a step's edge aren't matched" {
+  // These are 101.157/s and 101.16/s.
+  curves = of_samples([sample(5, 3000, speed: 3.3719), sample(20, 9000, speed: 3.372)])
+  expect curves.omissions.map(each => each.reason) == [:bagley(:one_length), :bagley(:one_length)]
+}
+
+// What follows is a slow model, written from the spec. It has no grid, since the speeds are
+// further apart than a step.
+table ModelDie | bore: Int | length: Int {
+  short        | 1         | 5
+  twin         | 1         | 5
+  medium       | 1         | 10
+  long         | 1         | 20
+  wide_short   | 2         | 10
+  wide_long    | 2         | 30
+}
+
+table ModelSpeed | value: Int {
+  slow           | 1
+  middling       | 8
+  fast           | 64
+}
+
+type Melt = pe | pp
+data Cell { melt: Melt, bore: Int, speed: Int }
+data ModelReading { melt: Melt, die: ModelDie, speed: ModelSpeed, pressure: Int }
+data ModelPoint { cell: Cell, rate: F64, stress: F64, entrance: F64, serials: Set<Text> }
+
+fn model_point(readings: [ModelReading], cell: Cell) -> ModelPoint? {
+  here = readings.filter(r => Cell { melt: r.melt, bore: r.die.bore, speed: r.speed.value } == cell)
+
+  // The least-squares line is the mean of the lines through each pair, weighted by run squared.
+  var weight = 0, slope = 0, intercept = 0
+  for a in here {
+    for b in here {
+      run = b.die.length - a.die.length
+      weight += run * run
+      slope += run * (b.pressure - a.pressure)
+      intercept += run * (a.pressure * b.die.length - b.pressure * a.die.length)
+    }
+  }
+
+  if weight == 0 or intercept < 0 or slope <= 0 { return none }
+  ModelPoint {
+    cell,
+    rate: 30.0 * F64(cell.speed) / F64(cell.bore.pow(3)),
+    stress: F64(slope * cell.bore) / F64(4 * weight),
+    entrance: F64(intercept) / F64(weight),
+    serials: Set.of(here.map(r => "{r.die.name}")),
+  }
+}
+
+// Returns each point that can be corrected, with its true rate.
+fn model(readings: [ModelReading]) -> List<(ModelPoint, F64)> {
+  var corrected = List<(ModelPoint, F64)>()
+  for melt in Melt.all {
+    for bore in [1, 2] {
+      curve =
+        ModelSpeed.all.filter_map(s => model_point(readings, Cell { melt, bore, speed: s.value }))
+      for i, point in curve {
+        (low, high) = (curve[max(i - 1, 0)], curve[min(i + 1, curve.size - 1)])
+        if high.stress <= low.stress { continue }
+        n = (high.stress.log2() - low.stress.log2()) / (high.rate.log2() - low.rate.log2())
+        corrected.push((point, point.rate * (0.75 + 0.25 / n)))
+      }
+    }
+  }
+
+  corrected
+}
+
+// Pressures are a plausible curve plus noise that's large enough to spoil some points.
+test "matches a slow model" (seed: u32, size: u8) {
+  var rng = random.new(seed), readings = List<ModelReading>()
+  for _ in 0..Int(size) % 80 {
+    die = ModelDie.all[rng.below(6)]
+    speed = ModelSpeed.all[rng.below(3)]
+    pressure = (3 + Int(speed)) * (2 + die.length / die.bore) + rng.below(25)
+    readings.push(ModelReading { melt: Melt.all[rng.below(2)], die, speed, pressure })
+  }
+
+  curves = of_samples(readings.map(r => {
+    speed = MillimetersPerMinute(r.speed.value)
+    sample(
+      Millimeters(r.die.length),
+      r.pressure,
+      speed,
+      Millimeters(r.die.bore),
+      r.melt.name,
+      r.die.name,
+    )
+  }))
+
+  expected = model(readings)
+  expect curves.corrected.size == expected.size
+  for i, (point, true_rate) in expected {
+    actual = curves.corrected[i]
+    expect actual.point.condition.melt == point.cell.melt.name
+    expect Set.of(actual.point.dies.map(die => die.serial)) == point.serials
+    expect actual.point.wall_stress == point.stress
+    expect actual.point.entrance_pressure == point.entrance
+    expect actual.true_rate().is_near(true_rate, true_rate * 1e-9)
+  }
+
+  used = curves.corrected.sum(each => each.point.samples.size)
+  expect used + curves.omissions.sum(each => each.samples.size) == readings.size
+}

@@ -1,0 +1,71 @@
+// Words the results: CSV for the corrected points, and a sentence for each one that's left out.
+
+import csv
+import printf
+import ./bagley
+import ./curves { Omission, Reason }
+import ./die_table { Die, Millimeters }
+import ./rabinowitsch { Corrected }
+
+table Column {
+  melt
+  bore_mm
+  apparent_rate_per_s
+  true_rate_per_s
+  wall_stress_kpa
+  viscosity_pa_s
+  entrance_pressure_mpa
+  power_law_slope
+  dies
+}
+
+fn number(value: F64) -> Text { printf.format_double(value, 'g', 6) }
+
+pub fn millimeters(length: Millimeters) -> Text { length.text().without_trailing_zeros() }
+
+// A serial has no spaces, since the die table is split at them.
+fn serials(dies: [Die]) -> Text { dies.map(die => die.serial).join(" ") }
+
+fn cell(corrected: Corrected, column: Column) -> Text {
+  point = corrected.point
+  match column {
+    :melt => point.condition.melt
+    :bore_mm => millimeters(point.condition.bore)
+    :apparent_rate_per_s => number(point.apparent_rate)
+    :true_rate_per_s => number(corrected.true_rate())
+    :wall_stress_kpa => number(point.wall_stress / 1e3)
+    :viscosity_pa_s => number(corrected.viscosity())
+    :entrance_pressure_mpa => number(point.entrance_pressure / 1e6)
+    :power_law_slope => number(corrected.slope)
+    :dies => serials(point.dies)
+  }
+}
+
+pub fn sheet(points: [Corrected]) -> Text {
+  var writer = csv.Writer.for_people(',', line_ending: :lf)
+  writer.write_row(Column.all.map(column => Text(column.name)))
+  for point in points {
+    writer.write_row(Column.all.map(column => printf.replace_control_chars(cell(point, column))))
+  }
+
+  writer.take_text()
+}
+
+fn explain(reason: Reason) -> Text {
+  match reason {
+    :bagley(:one_length) => "it needs two dies of different lengths"
+    :bagley(:negative_entrance(pascals)) =>
+      "negative entrance pressure, {number(pascals / 1e6)} MPa"
+    :bagley(:no_wall_stress) => "pressure doesn't rise with the die's length"
+    :rabinowitsch(:lone_point) => "there's no other usable rate to take a slope from"
+    :rabinowitsch(:no_rise) => "wall stress doesn't rise with the shear rate"
+  }
+}
+
+pub fn omission(omission: Omission) -> Text {
+  condition = omission.condition
+  rate = number(bagley.mean_rate(omission.samples))
+  dies = serials(bagley.dies_of(omission.samples))
+  place = "{condition.melt}, {millimeters(condition.bore)} mm bore, {rate}/s (dies: {dies})"
+  "{place}: point left out: {explain(omission.reason)}"
+}

@@ -1,0 +1,46 @@
+import ./lab { sample }
+import ./samples { Sample }
+
+fn omissions(samples: [Sample]) -> List<Text> {
+  curves.of_samples(samples).omissions.map(each => omission(each))
+}
+
+test "each point is a row, in the units of its columns" {
+  melt = "PP, 230 C"
+  found = curves.of_samples([
+    sample(10, 5_000_000, speed: 1, melt: melt),
+    sample(20, 9_000_000, speed: 1, melt: melt),
+    sample(10, 9_500_000, speed: 4, melt: melt),
+    sample(20, 17_500_000, speed: 4, melt: melt),
+  ])
+  expect sheet(found.corrected).lines() == [
+    "melt,bore_mm,apparent_rate_per_s,true_rate_per_s,wall_stress_kpa,viscosity_pa_s,entrance_pressure_mpa,power_law_slope,dies",
+    `"PP, 230 C",1,30,37.5,100,2666.67,1,0.5,1x10 1x20`,
+    `"PP, 230 C",1,120,150,200,1333.33,1.5,0.5,1x10 1x20`,
+  ]
+}
+
+test millimeters {
+  10     => "10"
+  1.5875 => "1.5875"
+}
+
+test "a point that's left out says where it is, and why" {
+  place = "PP, 1 mm bore, 30/s (dies: 1x10 1x20): point left out:"
+  expect omissions([sample(10, 3_000_000), sample(20, 6_250_000)])
+    == ["{place} negative entrance pressure, -0.25 MPa"]
+  expect omissions([sample(10, 5000), sample(20, 4000)])
+    == ["{place} pressure doesn't rise with the die's length"]
+  expect omissions([sample(10, 5000), sample(20, 9000)])
+    == ["{place} there's no other usable rate to take a slope from"]
+  expect omissions([sample(10, 5000)])
+    == ["PP, 1 mm bore, 30/s (dies: 1x10): point left out: it needs two dies of different lengths"]
+
+  flat = [
+    sample(10, 5000),
+    sample(20, 9000),
+    sample(10, 5000, speed: 2),
+    sample(20, 9000, speed: 2),
+  ]
+  expect omissions(flat)[0] == "{place} wall stress doesn't rise with the shear rate"
+}

@@ -1,7 +1,7 @@
 // Reads a folder's runs, and looks up their dies.
 
 import io
-import ./die_table { Table }
+import ./calibrations { Calibrations }
 import ./report { millimeters }
 import ./runs { Header }
 import ./samples { Sample }
@@ -13,10 +13,12 @@ pub fn run_names(folder: Path) -> List<Text> {
   io.list_names(folder).filter(name => name.lower_ascii().ends_with(".run"))
 }
 
-fn explain_lookup(problem: die_table.LookupError, serial: Str) -> Text {
+fn explain_lookup(problem: calibrations.Problem, serial: Str) -> Text {
   match problem {
     :not_listed => "die {serial} isn't in the die table"
     :listed_twice => "die {serial} is in the die table more than once"
+    :impossible => "die {serial} is calibrated with a bore that isn't between zero and its length"
+    :crashed => "the die-table library crashed on die {serial}, or couldn't reload after a crash"
   }
 }
 
@@ -30,7 +32,7 @@ fn explain_mismatch(mismatch: samples.Mismatch, header: Header) -> Text {
   }
 }
 
-pub fn read_samples(file: Path, dies: Table) -> List<Sample> {
+pub fn read_samples(file: Path, edit dies: Calibrations) -> List<Sample> {
   text = io.read_text(file) catch e { fail Refusal { reason: "{e.reason}" } }
   run = runs.parse(text) catch e { fail Refusal { reason: e.message() } }
   serial = run.header.serial

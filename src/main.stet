@@ -6,8 +6,8 @@ import grants
 import io
 import system
 import ./batch
+import ./calibrations { Calibrations }
 import ./curves
-import ./die_table { Table }
 import ./report
 import ./samples { Sample }
 
@@ -33,13 +33,13 @@ fn give_up(exit: Exit, message: Str) -> Exit {
   exit
 }
 
-fn correct_folder(folder: Path, dies: Table) -> Exit {
+fn correct_folder(folder: Path, edit dies: Calibrations) -> Exit {
   names = batch.run_names(folder) catch e { return give_up(:cant_start, e.unquoted()) }
   if names.is_empty() { return give_up(:cant_start, "the folder has no .run files") }
 
   var samples = List<Sample>(), is_complete = true
   for name in names {
-    run_samples = batch.read_samples("{folder}/{name}", dies) catch refusal {
+    run_samples = batch.read_samples("{folder}/{name}", edit dies) catch refusal {
       warn("{name}: run left out: {refusal.reason}")
       is_complete = false
       continue
@@ -59,9 +59,9 @@ fn correct_folder(folder: Path, dies: Table) -> Exit {
 
 fn main() -> u8 {
   options = cli.read<Options>("capillary") catch e { return cli.report(e) }
-  dies = Table.load(grants.readable(options.dies.path())) catch e {
+  var dies = Calibrations.load(grants.readable(options.dies.path())) catch e {
     return give_up(:cant_start, "can't load the die table: {e.message}").code
   }
 
-  correct_folder(options.folder.path(), dies).code
+  correct_folder(options.folder.path(), edit dies).code
 }

@@ -33,3 +33,45 @@ expect_text err "can't load the die table: No such file or directory"
 printf 'A5 1 5\nA20 1 20\n' > dies.txt
 expect_exit 0
 diff expected out
+
+# Each of these entries is damaged or impossible. Their runs come between the two good ones, so A20
+# is looked up in a table that has been reloaded.
+printf 'CUT 1\nBARE\nSMUDGED 1 1O\nCOMMA 1,0 10\nEXTRA 1 10 20\nHUGE 1 1e300\nZERO 1 2\0000\n' >> dies.txt
+printf 'STUBBY 1 1\n' >> dies.txt
+damaged='CUT BARE SMUDGED COMMA EXTRA HUGE ZERO'
+for die in $damaged STUBBY; do write_run "m-$die" "$die" 50 60; done
+expect_exit 1
+diff expected out
+for die in $damaged; do
+  expect_text err "capillary: m-$die.run: run left out: the die-table library crashed on die $die,"
+done
+expect_text err "m-STUBBY.run: run left out: die STUBBY is calibrated with a bore that isn't between"
+test "$(grep -c '^capillary:' err)" = 8
+
+# The reports on these empty runs are more than a pipe holds, so they stall the batch until they're
+# read. That's after A5 has been looked up, and before the crash.
+rm runs/m-*
+padding=$(printf '%0200d' 0)
+for i in $(seq 8000); do : > "runs/b-$i-$padding.run"; done
+write_run m-crash CUT 50 60
+
+# Runs a batch in which the given command changes the table, and then the library crashes.
+change_table_and_crash() {
+  printf 'A5 1 5\nCUT 1\n' > dies.txt
+  { "$PROGRAM" --dies dies.txt runs 2>&1 > out || echo "exit code $?"; } |
+    { read -r _; sh -c "$1"; grep -v "$padding" > err; }
+  expect_text err 'm-crash.run: run left out: the die-table library crashed on die CUT'
+  test "$(tail -n 1 err)" = 'exit code 1'
+}
+
+# A die keeps its first calibration, even if the reloaded table has another.
+# Only the reloaded one has NEW20, which shows that the file was read again.
+write_run y A5 3 6
+write_run z NEW20 9 18
+change_table_and_crash "printf 'A5 1 7\nNEW20 1 20\nCUT 1\n' > edited; mv edited dies.txt"
+sed s/A20/NEW20/ expected | diff - out
+
+# If the table can't be reloaded, the batch still ends, and says what it lost.
+change_table_and_crash 'rm dies.txt'
+expect_text err 'z.run: run left out: the die-table library crashed on die NEW20, or couldn'
+test "$(wc -l < out)" = 1

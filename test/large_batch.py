@@ -1,0 +1,67 @@
+#!/usr/bin/env python3
+"""Corrects a large batch of simulated power-law melts, and compares it with their true viscosity.
+
+The pressures come from the exact flow of such a melt through a tube. The library crashes about
+once every 50 melts. To try another size, pass the number of melts.
+"""
+import csv
+import math
+import os
+import subprocess
+import sys
+
+MELTS = int(sys.argv[1]) if len(sys.argv) > 1 else 1000
+BARREL = 15
+BORES = [1, 2]
+RATIOS = [5, 10, 30]
+SPEEDS = [round(0.5 * 1.4**i, 3) for i in range(20)]
+
+
+def power_law(melt):
+    """Returns the consistency in Pa s^n, and the index n."""
+    return 2000 + melt % 9000, 0.2 + melt % 10 / 10
+
+
+def write_run(melt, serial, bore, ratio):
+    consistency, n = power_law(melt)
+    with open(f"runs/{melt}-{serial}.run", "w") as run:
+        run.write(f"melt: {melt}\nserial: {serial}\nbore_mm: {bore}\nbarrel_mm: {BARREL}\n")
+        for speed in SPEEDS:
+            flow = speed / 60 * math.pi * (BARREL / 2) ** 2
+            rate = (3 + 1 / n) * flow / (math.pi * (bore / 2) ** 3)
+            stress = consistency * rate**n
+            run.write(f"{speed} {stress * (4 * ratio + 7) / 1e6}\n")
+
+
+os.mkdir("runs")
+with open("dies.txt", "w") as table:
+    for melt in range(MELTS):
+        for bore in BORES:
+            for ratio in RATIOS:
+                table.write(f"D{melt}-{bore}-{ratio} {bore} {bore * ratio}\n")
+                write_run(melt, f"D{melt}-{bore}-{ratio}", bore, ratio)
+    damaged = range(0, MELTS, 50)
+    for melt in damaged:
+        table.write(f"BAD{melt} 1 ??\n")
+        write_run(melt, f"BAD{melt}", 1, 1)
+
+command = [os.environ["PROGRAM"], "--dies", "dies.txt", "runs"]
+result = subprocess.run(command, capture_output=True, text=True)
+reports = [line for line in result.stderr.splitlines() if line.startswith("capillary:")]
+assert result.returncode == 1, result.returncode
+assert len(reports) == len(damaged) and all("crashed on die BAD" in line for line in reports)
+
+rows = list(csv.DictReader(result.stdout.splitlines()))
+assert len(rows) == MELTS * len(BORES) * len(SPEEDS), len(rows)
+for row in rows:
+    consistency, n = power_law(int(row["melt"]))
+    rate = float(row["true_rate_per_s"])
+    expected = {
+        "power_law_slope": n,
+        "viscosity_pa_s": consistency * rate ** (n - 1),
+        "wall_stress_kpa": consistency * rate**n / 1e3,
+        "entrance_pressure_mpa": 7 * consistency * rate**n / 1e6,
+    }
+    for column, value in expected.items():
+        assert math.isclose(float(row[column]), value, rel_tol=1e-4), (column, value, row)
+    assert row["dies"].split() == [f"D{row['melt']}-{row['bore_mm']}-{ratio}" for ratio in RATIOS]

@@ -13,3 +13,16 @@
 5. A die is never used unless its bore is positive and its length is longer than its bore.
 6. A crash of the die-table library costs only the run that was being looked up. The rest of the batch is still corrected.
 7. No reading vanishes: it's part of a corrected point, or I'm told why not.
+
+## Other rules
+- The Bagley line is the least-squares line through all of a step's readings, so repeated readings each count. A point's apparent rate is their geometric mean.
+- The local slope is that of log wall stress against log apparent rate, between the point's two neighbors on its curve. At the end of a curve, it's between the point and its one neighbor.
+- A point is also left out and reported if pressure doesn't rise with length, if its local slope isn't positive, or if its curve has no other point.
+- Any mistake in a run's file leaves out the whole run. That includes an unknown header line, and a number that isn't above zero.
+- Numbers are rounded to six decimal places as they're read, so lengths to a nanometer and pressures to a pascal. Results have six significant digits.
+- In a run, a comment takes a whole line, so a melt's name may have a `#`. In the die table, `#` starts a comment anywhere.
+- `.run` may be in any case. Other files are ignored, and subfolders aren't searched. A folder with no runs is an error.
+- The library ignores the case of a serial, but a header has to spell it as the table does. A serial that's listed twice, in any case, isn't used.
+- The library aborts when it's asked for a damaged entry, which is one that isn't a serial and two numbers. Other entries still work.
+- A die keeps its first calibration for the whole batch, even if the table is edited and then reloaded after a crash. If the table can't be reloaded, runs on dies that haven't been looked up yet are left out and reported.
+- Rows are sorted by melt, bore and rate, and a point's dies by length. A melt or serial that a spreadsheet would run as a formula gets a `'` before it.

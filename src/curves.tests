@@ -1,7 +1,7 @@
 import random
 import ./die_table { Millimeters }
 import ./lab { sample }
-import ./runs { MillimetersPerMinute }
+import ./runs { Diameter, Speed }
 
 test "a point with a negative entrance pressure doesn't shape its neighbors' slopes" {
   curves = of_samples([
@@ -23,6 +23,20 @@ test "rates on either side of a step's edge aren't matched" {
   expect curves.omissions.map(each => each.reason) == [:bagley(:one_length), :bagley(:one_length)]
 }
 
+test "readings from two barrels are matched by their rates, and not by their speeds" {
+  curves = of_samples([
+    sample(10, 5000, speed: 4, barrel: 15),
+    sample(10, 9000, speed: 16, barrel: 15),
+    sample(20, 9000, speed: 9, barrel: 10),
+    sample(20, 17_000, speed: 36, barrel: 10),
+    sample(20, 6000, speed: 4, barrel: 10),
+  ])
+  expect curves.corrected.map(each => each.point.wall_stress) == [100.0, 200.0]
+  expect curves.corrected[0].point.apparent_rate.is_near(120.0, 1e-9)
+  expect curves.corrected[1].point.apparent_rate.is_near(480.0, 1e-9)
+  expect curves.omissions.map(each => each.samples) == [[sample(20, 6000, speed: 4, barrel: 10)]]
+}
+
 // What follows is a slow model, written from the spec. It has no grid, since the speeds are
 // further apart than a step.
 table ModelDie | bore: Int | length: Int {
@@ -34,6 +48,14 @@ table ModelDie | bore: Int | length: Int {
   wide_long    | 2         | 30
 }
 
+// A narrower barrel needs a faster piston for the same flow.
+table ModelBarrel | diameter: Diameter | speedup: Speed {
+  narrow          | 7.5                | 4
+  usual           | 15                 | 1
+  wide            | 30                 | 0.25
+}
+
+// These are for the usual barrel.
 table ModelSpeed | value: Int {
   slow           | 1
   middling       | 8
@@ -99,14 +121,15 @@ test "matches a slow model" (seed: u32, size: u8) {
   }
 
   curves = of_samples(readings.map(r => {
-    speed = MillimetersPerMinute(r.speed.value)
+    barrel = ModelBarrel.all[rng.below(3)]
     sample(
       Millimeters(r.die.length),
       r.pressure,
-      speed,
+      barrel.speedup * r.speed.value,
       Millimeters(r.die.bore),
       r.melt.name,
       r.die.name,
+      barrel.diameter,
     )
   }))
 

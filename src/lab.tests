@@ -3,9 +3,7 @@ import ./die_table { Die, Millimeters }
 import ./runs { Diameter, Header, Pascals, Reading, Run, Speed }
 import ./samples { Sample }
 
-// With this barrel and a 1 mm bore, the apparent rate is 30 times the speed.
-const barrel: Diameter = 15
-
+// With the default barrel and bore, the apparent rate is 30 times the speed.
 pub fn sample(
   length: Millimeters,
   pressure: Pascals,
@@ -13,6 +11,7 @@ pub fn sample(
   bore: Diameter = 1,
   melt: Str = "PP",
   serial: Str? = none,
+  barrel: Diameter = 15,
 ) -> Sample {
   die = Die { serial: serial else "{F64(bore)}x{F64(length)}", bore, length }
   header = Header { melt, serial: die.serial, bore, barrel }

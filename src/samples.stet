@@ -1,5 +1,6 @@
 // Joins a run to its die's calibration, and puts each of its readings on the grid of shear rates.
 
+import math { pi }
 import ./die_table { Die, Millimeters }
 import ./runs { Diameter, Header, Reading, Run, Speed }
 
@@ -41,10 +42,19 @@ pub fn of_run(run: Run, die: Die) -> List<Sample> {
   })
 }
 
-// The wall shear rate of a Newtonian fluid, in 1/s. That's 32 Q / (pi bore^3), where the piston
-// drives a flow Q of speed * pi barrel^2 / 4.
+// The textbook's 32 Q / (pi bore^3), where Q is the volume that the piston sweeps in a second.
+spec fn newtonian_rate(speed: F64, barrel: F64, bore: F64) -> F64 {
+  flow = speed / 60.0 * (pi * barrel * barrel / 4.0)
+  32.0 * flow / (pi * bore * bore * bore)
+}
+
+// The wall shear rate of a Newtonian fluid, in 1/s.
 fn apparent_rate(speed: Speed, barrel: Diameter, bore: Diameter) -> F64 {
-  8.0 * (F64(speed) / 60.0) * F64(barrel).powi(2) / F64(bore).powi(3)
+  spec exact = newtonian_rate(F64(speed), F64(barrel), F64(bore))
+  tested claim (result - exact).abs() <= 1e-12 * exact
+
+  (barrel_mm, bore_mm) = (F64(barrel), F64(bore))
+  8.0 * (F64(speed) / 60.0) * (barrel_mm * barrel_mm) / (bore_mm * bore_mm * bore_mm)
 }
 
 fn nearest_step(rate: F64) -> Int {
@@ -52,6 +62,12 @@ fn nearest_step(rate: F64) -> Int {
 }
 
 pub fn Sample.apparent_rate(self) -> F64 {
+  // It's 8 v barrel^2 / bore^3, for the run's own barrel and the calibrated bore.
+  spec per_second = F64(@reading.speed) / 60.0
+  spec barrel = F64(@setup.header.barrel)
+  spec bore = F64(@setup.die.bore)
+  claim identical(result, 8.0 * per_second * (barrel * barrel) / (bore * bore * bore))
+
   apparent_rate(@reading.speed, @setup.header.barrel, @setup.header.bore)
 }
 

@@ -19,6 +19,10 @@ test "the apparent rate is 32 Q over pi times the bore cubed" {
   // 2 mm/min in a 15 mm barrel is 5.8905 cubic mm a second.
   expect apparent_rate(2, 15, 1).is_near(60.0, 1e-9)
   expect apparent_rate(2, 15, 2).is_near(7.5, 1e-9)
+
+  // 6 mm/min in a 9.55 mm barrel is 7.16303 cubic mm a second.
+  expect apparent_rate(6, 9.55, 1).is_near(72.962, 1e-9)
+  expect apparent_rate(6, 9.55, 0.5).is_near(583.696, 1e-9)
 }
 
 // The steps beside 100/s are at 97.72 and 102.33, and the edges between are at 98.855 and 101.158.

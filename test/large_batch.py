@@ -1,8 +1,9 @@
 #!/usr/bin/env python3
 """Corrects a large batch of simulated power-law melts, and compares it with their true viscosity.
 
-The pressures come from the exact flow of such a melt through a tube. The library crashes about
-once every 50 melts. To try another size, pass the number of melts.
+The pressures come from the exact flow of such a melt through a tube, and each point has readings
+from three barrels. The library crashes about once every 50 melts. To try another size, pass the
+number of melts.
 """
 import csv
 import math
@@ -11,10 +12,10 @@ import subprocess
 import sys
 
 MELTS = int(sys.argv[1]) if len(sys.argv) > 1 else 1000
-BARREL = 15
 BORES = [1, 2]
 RATIOS = [5, 10, 30]
-SPEEDS = [round(0.5 * 1.4**i, 3) for i in range(20)]
+BARRELS = {5: 15, 10: 9.55, 30: 20}  # Each ratio is run on a different rheometer.
+FLOWS = [1.5 * 1.4**i for i in range(20)]  # In cubic mm a second.
 
 
 def power_law(melt):
@@ -24,10 +25,11 @@ def power_law(melt):
 
 def write_run(melt, serial, bore, ratio):
     consistency, n = power_law(melt)
+    barrel = BARRELS[ratio]
     with open(f"runs/{melt}-{serial}.run", "w") as run:
-        run.write(f"melt: {melt}\nserial: {serial}\nbore_mm: {bore}\nbarrel_mm: {BARREL}\n")
-        for speed in SPEEDS:
-            flow = speed / 60 * math.pi * (BARREL / 2) ** 2
+        run.write(f"melt: {melt}\nserial: {serial}\nbore_mm: {bore}\nbarrel_mm: {barrel}\n")
+        for flow in FLOWS:
+            speed = 60 * flow / (math.pi * (barrel / 2) ** 2)
             rate = (3 + 1 / n) * flow / (math.pi * (bore / 2) ** 3)
             stress = consistency * rate**n
             run.write(f"{speed} {stress * (4 * ratio + 7) / 1e6}\n")
@@ -43,7 +45,7 @@ with open("dies.txt", "w") as table:
     damaged = range(0, MELTS, 50)
     for melt in damaged:
         table.write(f"BAD{melt} 1 ??\n")
-        write_run(melt, f"BAD{melt}", 1, 1)
+        write_run(melt, f"BAD{melt}", 1, 5)
 
 command = [os.environ["PROGRAM"], "--dies", "dies.txt", "runs"]
 result = subprocess.run(command, capture_output=True, text=True)
@@ -52,7 +54,7 @@ assert result.returncode == 1, result.returncode
 assert len(reports) == len(damaged) and all("crashed on die BAD" in line for line in reports)
 
 rows = list(csv.DictReader(result.stdout.splitlines()))
-assert len(rows) == MELTS * len(BORES) * len(SPEEDS), len(rows)
+assert len(rows) == MELTS * len(BORES) * len(FLOWS), len(rows)
 for row in rows:
     consistency, n = power_law(int(row["melt"]))
     rate = float(row["true_rate_per_s"])

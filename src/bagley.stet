@@ -23,6 +23,7 @@ pub type Point {
       and sample.step == @condition.step
   }
   claim are_dies_of(@dies, @samples)
+  claim every die in @dies { die.bore == @condition.bore and 0 < die.bore < die.length }
   claim has_two_lengths(@samples)
   claim entrance_numerator(@samples) >= 0
 

@@ -13,6 +13,7 @@ pub type Calibrations {
   // calibration that it was first given, and can't have two lengths in one batch.
   known: Map<Text, Die>,
 }
+  claim every _, die in @known { 0 < die.bore < die.length }
 
 pub type Problem = not_listed | listed_twice | impossible | crashed
 
@@ -23,6 +24,8 @@ pub fn Calibrations.load(file: grants.Readable) -> Calibrations {
 
 // A crash and an impossible die are both panics, which end only the isolated task.
 fn look_up(loaded: Table, serial: Str) -> Die {
+  claim if succeeds { 0 < result.bore < result.length }
+
   tasks.isolated(() => loaded.find(serial)) catch e {
     fail match e {
       die_table.LookupError(:not_listed) => Problem.not_listed
@@ -35,6 +38,7 @@ fn look_up(loaded: Table, serial: Str) -> Die {
 }
 
 pub fn Calibrations.find(edit self, serial: Str) -> Die {
+  claim if succeeds { 0 < result.bore < result.length }
   claim if succeeds { @known.get(serial) == result }
   claim every earlier, die in old @known { @known.get(earlier) == die }
 

@@ -9,6 +9,7 @@ const steps_per_decade = 100.0
 // A run's header, with the die that it was measured on.
 pub type Setup { pub readonly header: Header, pub readonly die: Die }
   claim @header.serial == @die.serial and @header.bore == @die.bore
+  claim 0 < @die.bore < @die.length
 
 pub type Sample {
   pub readonly setup: Frozen<Setup>,
@@ -26,6 +27,7 @@ pub Condition is Ordered
 pub type Mismatch = serial(Text) | bore(Millimeters)
 
 pub fn of_run(run: Run, die: Die) -> List<Sample> {
+  proved require 0 < die.bore < die.length
   claim fails == (run.header.serial != die.serial or run.header.bore != die.bore)
   claim if succeeds {
     result.map(sample => sample.reading) == run.readings and every sample in result {

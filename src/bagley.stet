@@ -2,11 +2,16 @@
 //
 //     pressure = entrance pressure + 4 * wall stress * length / bore
 
+part proofs/bagley
+
 import big { Integer }
 import ./die_table { Die }
 import ./samples { Condition, Sample }
 
 const zero = Integer.from_int(0)
+
+// The exact value is proved not to be negative. Its rounding to a float isn't, so that's checked.
+pub type EntrancePressure = F64 where it >= 0.0
 
 // One shear rate of a melt, with its entrance pressure removed. Pressures are in pascals.
 pub type Point {
@@ -14,7 +19,7 @@ pub type Point {
   pub readonly samples: List<Sample>,
   pub readonly dies: List<Die>,
   pub readonly apparent_rate: F64,
-  pub readonly entrance_pressure: F64,
+  pub readonly entrance_pressure: EntrancePressure,
   pub readonly wall_stress: F64,
 }
   claim every sample in @samples {
@@ -24,8 +29,15 @@ pub type Point {
   }
   claim are_dies_of(@dies, @samples)
   claim every die in @dies { die.bore == @condition.bore and 0 < die.bore < die.length }
-  claim has_two_lengths(@samples)
-  claim entrance_numerator(@samples) >= 0
+  claim has_usable_line(@samples)
+  // Its values are those of the line through all of its samples.
+  claim is_quotient(@entrance_pressure, entrance_numerator(@samples), denominator(@samples))
+  claim is_quotient(
+    @wall_stress,
+    slope_numerator(@samples) * @condition.bore.units,
+    4 * denominator(@samples),
+  )
+  claim not @samples.is_empty() and identical(@apparent_rate, mean_rate(@samples))
 
 pub type Problem = one_length | negative_entrance(pascals: F64) | no_wall_stress
 
@@ -43,10 +55,49 @@ spec fn has_two_lengths(samples: [Sample]) -> Bool {
   }
 }
 
-// The least-squares intercept is this over a positive number, so it has the same sign.
+pub spec fn has_usable_line(samples: [Sample]) -> Bool {
+  has_two_lengths(samples) and entrance_numerator(samples) >= 0 and slope_numerator(samples) > 0
+}
+
+// Whether these samples really have this problem. No two problems can both apply.
+pub spec fn is_problem_of(problem: Problem, samples: [Sample]) -> Bool {
+  match problem {
+    :one_length => not has_two_lengths(samples)
+    :negative_entrance(pascals) => has_two_lengths(samples)
+      and entrance_numerator(samples) < 0
+      and is_quotient(pascals, entrance_numerator(samples), denominator(samples))
+    :no_wall_stress => has_two_lengths(samples)
+      and entrance_numerator(samples) >= 0
+      and slope_numerator(samples) <= 0
+  }
+}
+
+// Whether `value` is an exact fraction, rounded once. It has the sign of `above`.
+spec fn is_quotient(value: F64, above: Int, below: Int) -> Bool {
+  below > 0 and any dividend: Integer {
+    any divisor: Integer {
+      dividend.value() == above
+        and divisor.value() == below
+        and dividend.divide_to_float(divisor) is some(nearest)
+        and identical(value, nearest)
+    }
+  }
+}
+
+// The least-squares line is (entrance_numerator + slope_numerator * length) / denominator.
 spec fn entrance_numerator(samples: [Sample]) -> Int {
   samples.sum(s => pressure_of(s)) * samples.sum(s => length_of(s) * length_of(s))
     - samples.sum(s => length_of(s)) * samples.sum(s => length_of(s) * pressure_of(s))
+}
+
+spec fn slope_numerator(samples: [Sample]) -> Int {
+  samples.sum(s => length_of(s) * pressure_of(s)) * samples.size
+    - samples.sum(s => length_of(s)) * samples.sum(s => pressure_of(s))
+}
+
+spec fn denominator(samples: [Sample]) -> Int {
+  samples.sum(s => length_of(s) * length_of(s)) * samples.size
+    - samples.sum(s => length_of(s)) * samples.sum(s => length_of(s))
 }
 
 spec fn length_of(sample: Sample) -> Int { sample.setup.die.length.units }
@@ -58,6 +109,8 @@ type Line { intercept: Integer, slope: Integer, divisor: Integer }
 
 fn least_squares(samples: [Sample]) -> Line {
   claim result.intercept.value() == entrance_numerator(samples)
+  claim result.slope.value() == slope_numerator(samples)
+  claim result.divisor.value() == denominator(samples)
 
   var sum_x = zero, sum_y = zero, sum_xx = zero, sum_xy = zero
   for at, sample in samples {
@@ -82,6 +135,9 @@ fn least_squares(samples: [Sample]) -> Line {
 }
 
 fn quotient(dividend: Integer, divisor: Integer) -> F64 {
+  proved require divisor.value() > 0
+  claim is_quotient(result, dividend.value(), divisor.value())
+
   dividend.divide_to_float(divisor) else panic("with two lengths, a line is finite")
 }
 
@@ -103,15 +159,15 @@ pub fn mean_rate(samples: [Sample]) -> F64 {
 pub fn correct(condition: Condition, samples: [Sample]) -> Point {
   proved require every sample in samples { sample.condition() == condition }
   claim if succeeds { result.condition == condition and result.samples == samples }
-  claim (fails Problem.one_length) == not has_two_lengths(samples)
-  claim (fails Problem.negative_entrance(_))
-    == (has_two_lengths(samples) and entrance_numerator(samples) < 0)
+  claim succeeds == has_usable_line(samples)
+  claim if fails problem { is_problem_of(problem, samples) }
 
   dies = dies_of(samples)
   if not dies.any(a => dies.any(b => a.serial != b.serial and a.length != b.length)) {
     fail Problem.one_length
   }
 
+  proof denominator_is_positive(samples)
   line = least_squares(samples)
   entrance_pressure = quotient(line.intercept, line.divisor)
   if line.intercept.compare(zero) < 0 { fail Problem.negative_entrance(entrance_pressure) }
@@ -123,6 +179,6 @@ pub fn correct(condition: Condition, samples: [Sample]) -> Point {
     dies,
     apparent_rate: mean_rate(samples),
     entrance_pressure,
-    wall_stress: quotient(line.slope.mul_int(condition.bore.units), line.divisor) / 4.0,
+    wall_stress: quotient(line.slope.mul_int(condition.bore.units), line.divisor.mul_int(4)),
   }
 }

@@ -50,6 +50,16 @@ test "a negative entrance pressure is refused, however small" {
   expect problem_of([sample(10, 30_000_000), sample(20, 60_000_001)]) == :negative_entrance(-1.0)
 }
 
+test "a negative entrance pressure is reported for any line that has one" (
+  lengths: [u32],
+  drop: u16,
+) {
+  entrance = -Int(drop) - 1
+  all_lengths = lengths.map(length => Int(length) + 3_000_000) + [1_000_001, 2_000_003]
+  samples = all_lengths.map(units => sample(Millimeters.units(units), entrance + 3 * units))
+  expect problem_of(samples) == :negative_entrance(F64(entrance))
+}
+
 test "pressure has to rise with length" {
   expect fit([sample(5, 3000), sample(20, each(3000, 2999))]) fails :no_wall_stress
 }

@@ -24,10 +24,18 @@ spec fn is_omitted(sample: Sample, omissions: [Omission]) -> Bool {
   any omission in omissions { omission.samples.has(sample) }
 }
 
+spec fn are_distinct(points: [Point]) -> Bool {
+  every j in 0..points.size {
+    every i in 0..j { points[i].condition != points[j].condition }
+  }
+}
+
 fn remove_entrance_pressures(samples: [Sample]) -> (List<Point>, List<Omission>) {
   claim every sample in samples {
     is_in_point(sample, result.0) or is_omitted(sample, result.1)
   }
+
+  claim are_distinct(result.0)
 
   var points = List<Point>(), omissions = List<Omission>()
   groups = samples.group_by(sample => sample.condition())
@@ -35,6 +43,8 @@ fn remove_entrance_pressures(samples: [Sample]) -> (List<Point>, List<Omission>)
     invariant every sample in samples {
       _rest.has(sample.condition()) or is_in_point(sample, points) or is_omitted(sample, omissions)
     }
+
+    invariant are_distinct(points) and every point in points { not _rest.has(point.condition) }
 
     point = bagley.correct(condition, group) catch problem {
       omissions.push(Omission { condition, samples: group, reason: :bagley(problem) })
@@ -55,6 +65,8 @@ pub fn of_samples(samples: [Sample]) -> Curves {
 
   var (points, omissions) = remove_entrance_pressures(samples)
   points.sort_by(point => point.condition)
+  prove are_distinct(points)
+  prove rabinowitsch.is_in_order(points)
 
   var corrected = List<Corrected>()
   for at, point in points {

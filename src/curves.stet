@@ -10,18 +10,47 @@ pub type Reason = bagley(bagley.Problem) | rabinowitsch(rabinowitsch.Problem)
 pub data Omission { condition: Condition, samples: List<Sample>, reason: Reason }
 
 // Both lists are sorted by condition.
-pub data Curves { corrected: List<Corrected>, omissions: List<Omission> }
+pub data Curves {
+  corrected: List<Corrected>,
+  omissions: List<Omission>,
 
-spec fn is_in_point(sample: Sample, points: [Point]) -> Bool {
-  any point in points { point.samples.has(sample) }
+  // The points that the Bagley correction gave, whether or not they then had a slope.
+  points: ProofOnly<List<Point>>,
 }
 
-spec fn is_corrected(sample: Sample, corrected: [Corrected]) -> Bool {
-  any each in corrected { each.point.samples.has(sample) }
+spec fn is_at(sample: Sample, condition: Condition) -> Bool {
+  sample.setup.header.melt == condition.melt
+    and sample.setup.die.bore == condition.bore
+    and sample.step == condition.step
 }
 
-spec fn is_omitted(sample: Sample, omissions: [Omission]) -> Bool {
-  any omission in omissions { omission.samples.has(sample) }
+spec fn samples_at(condition: Condition, samples: [Sample]) -> [Sample] {
+  samples.filter(sample => is_at(sample, condition))
+}
+
+// Whether `group` is all that the batch has of one melt, bore and step, repeats included.
+spec fn is_whole_step(group: [Sample], condition: Condition, samples: [Sample]) -> Bool {
+  group.size > 0 and identical(group, samples_at(condition, samples))
+}
+
+// Whether there's a point for each step that has a usable line, and for no other.
+spec fn are_points_of(points: [Point], samples: [Sample]) -> Bool {
+  (every point in points { is_whole_step(point.samples, point.condition, samples) })
+    and every sample in samples {
+      if bagley.has_usable_line(samples_at(sample.condition(), samples)) {
+        any point in points { is_at(sample, point.condition) }
+      }
+    }
+}
+
+// Whether the reason that's given for an omission is true of it.
+spec fn is_justified(omission: Omission, points: [Point]) -> Bool {
+  match omission.reason {
+    :bagley(problem) => bagley.is_problem_of(problem, omission.samples)
+    :rabinowitsch(problem) => any point in points {
+      point.condition == omission.condition and rabinowitsch.is_problem_of(problem, point, points)
+    }
+  }
 }
 
 spec fn are_distinct(points: [Point]) -> Bool {
@@ -30,21 +59,49 @@ spec fn are_distinct(points: [Point]) -> Bool {
   }
 }
 
+spec fn times_in_points(sample: Sample, points: [Point]) -> Int {
+  points.count(point => is_at(sample, point.condition))
+}
+
+spec fn times_corrected(sample: Sample, corrected: [Corrected]) -> Int {
+  corrected.count(each => is_at(sample, each.point.condition))
+}
+
+spec fn times_omitted(sample: Sample, omissions: [Omission]) -> Int {
+  omissions.count(omission => is_at(sample, omission.condition))
+}
+
 fn remove_entrance_pressures(samples: [Sample]) -> (List<Point>, List<Omission>) {
-  claim every sample in samples {
-    is_in_point(sample, result.0) or is_omitted(sample, result.1)
+  claim are_points_of(result.0, samples) and are_distinct(result.0)
+  claim every omission in result.1 {
+    is_whole_step(omission.samples, omission.condition, samples)
+      and omission.reason is :bagley(problem)
+      and bagley.is_problem_of(problem, omission.samples)
   }
 
-  claim are_distinct(result.0)
+  claim every sample in samples {
+    times_in_points(sample, result.0) + times_omitted(sample, result.1) == 1
+  }
 
   var points = List<Point>(), omissions = List<Omission>()
   groups = samples.group_by(sample => sample.condition())
+  prove every condition, group in groups { is_whole_step(group, condition, samples) }
   for condition, group in groups {
-    invariant every sample in samples {
-      _rest.has(sample.condition()) or is_in_point(sample, points) or is_omitted(sample, omissions)
+    invariant are_distinct(points)
+    invariant every point in points {
+      not _rest.has(point.condition) and is_whole_step(point.samples, point.condition, samples)
     }
 
-    invariant are_distinct(points) and every point in points { not _rest.has(point.condition) }
+    invariant every omission in omissions {
+      is_whole_step(omission.samples, omission.condition, samples)
+        and omission.reason is :bagley(problem)
+        and bagley.is_problem_of(problem, omission.samples)
+    }
+
+    invariant every sample in samples {
+      times_in_points(sample, points) + times_omitted(sample, omissions)
+        == if _rest.has(sample.condition()) { 0 } else { 1 }
+    }
 
     point = bagley.correct(condition, group) catch problem {
       omissions.push(Omission { condition, samples: group, reason: :bagley(problem) })
@@ -58,22 +115,51 @@ fn remove_entrance_pressures(samples: [Sample]) -> (List<Point>, List<Omission>)
 }
 
 pub fn of_samples(samples: [Sample]) -> Curves {
-  // No sample vanishes.
+  // Each sample's step is corrected or left out, just once, and with all of its samples.
   claim every sample in samples {
-    is_corrected(sample, result.corrected) or is_omitted(sample, result.omissions)
+    times_corrected(sample, result.corrected) + times_omitted(sample, result.omissions) == 1
   }
+
+  claim every each in result.corrected {
+    is_whole_step(each.point.samples, each.point.condition, samples)
+  }
+
+  claim every omission in result.omissions {
+    is_whole_step(omission.samples, omission.condition, samples)
+  }
+
+  // A slope comes from the nearest steps that have a usable line.
+  claim are_points_of(result.points, samples)
+  claim every each in result.corrected {
+    rabinowitsch.is_local_slope(each.slope, each.point, result.points)
+  }
+
+  // Nothing is left out without cause.
+  claim every omission in result.omissions { is_justified(omission, result.points) }
 
   var (points, omissions) = remove_entrance_pressures(samples)
   points.sort_by(point => point.condition)
   prove are_distinct(points)
   prove rabinowitsch.is_in_order(points)
+  prove are_points_of(points, samples)
 
   var corrected = List<Corrected>()
   for at, point in points {
     invariant every sample in samples {
-      is_in_point(sample, points[at..])
-        or is_corrected(sample, corrected)
-        or is_omitted(sample, omissions)
+      times_in_points(sample, points[at..])
+          + times_corrected(sample, corrected)
+          + times_omitted(sample, omissions)
+        == 1
+    }
+
+    invariant every each in corrected {
+      is_whole_step(each.point.samples, each.point.condition, samples)
+        and rabinowitsch.is_local_slope(each.slope, each.point, points)
+    }
+
+    invariant every omission in omissions {
+      is_whole_step(omission.samples, omission.condition, samples)
+        and is_justified(omission, points)
     }
 
     next = rabinowitsch.correct(points, at) catch problem {
@@ -86,5 +172,5 @@ pub fn of_samples(samples: [Sample]) -> Curves {
   }
 
   omissions.sort_by(omission => omission.condition)
-  Curves { corrected, omissions }
+  Curves { corrected, omissions, points: proof_only(points) }
 }

@@ -59,12 +59,15 @@ pub spec fn has_usable_line(samples: [Sample]) -> Bool {
   has_two_lengths(samples) and entrance_numerator(samples) >= 0 and slope_numerator(samples) > 0
 }
 
+pub spec fn has_negative_entrance(samples: [Sample]) -> Bool {
+  has_two_lengths(samples) and entrance_numerator(samples) < 0
+}
+
 // Whether these samples really have this problem. No two problems can both apply.
 pub spec fn is_problem_of(problem: Problem, samples: [Sample]) -> Bool {
   match problem {
     :one_length => not has_two_lengths(samples)
-    :negative_entrance(pascals) => has_two_lengths(samples)
-      and entrance_numerator(samples) < 0
+    :negative_entrance(pascals) => has_negative_entrance(samples)
       and is_quotient(pascals, entrance_numerator(samples), denominator(samples))
     :no_wall_stress => has_two_lengths(samples)
       and entrance_numerator(samples) >= 0

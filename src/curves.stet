@@ -1,5 +1,7 @@
 // Turns a batch's samples into true flow curves, one for each melt and bore.
 
+part proofs/curves
+
 import ./bagley { Point }
 import ./rabinowitsch { Corrected }
 import ./samples { Condition, Sample }
@@ -53,6 +55,16 @@ spec fn is_justified(omission: Omission, points: [Point]) -> Bool {
   }
 }
 
+spec fn is_reported_if_negative(sample: Sample, samples: [Sample], omissions: [Omission]) -> Bool {
+  if bagley.has_negative_entrance(samples_at(sample.condition(), samples)) {
+    any omission in omissions {
+      is_at(sample, omission.condition) and omission.reason is :bagley(:negative_entrance(_))
+    }
+  } else {
+    true
+  }
+}
+
 spec fn are_distinct(points: [Point]) -> Bool {
   every j in 0..points.size {
     every i in 0..j { points[i].condition != points[j].condition }
@@ -83,6 +95,8 @@ fn remove_entrance_pressures(samples: [Sample]) -> (List<Point>, List<Omission>)
     times_in_points(sample, result.0) + times_omitted(sample, result.1) == 1
   }
 
+  claim every sample in samples { is_reported_if_negative(sample, samples, result.1) }
+
   var points = List<Point>(), omissions = List<Omission>()
   groups = samples.group_by(sample => sample.condition())
   prove every condition, group in groups { is_whole_step(group, condition, samples) }
@@ -101,6 +115,16 @@ fn remove_entrance_pressures(samples: [Sample]) -> (List<Point>, List<Omission>)
     invariant every sample in samples {
       times_in_points(sample, points) + times_omitted(sample, omissions)
         == if _rest.has(sample.condition()) { 0 } else { 1 }
+    }
+
+    invariant every sample in samples {
+      _rest.has(sample.condition()) or is_reported_if_negative(sample, samples, omissions)
+    }
+
+    invariant every sample in samples {
+      _rest.has(sample.condition())
+        or not bagley.has_usable_line(samples_at(sample.condition(), samples))
+        or any point in points { is_at(sample, point.condition) }
     }
 
     point = bagley.correct(condition, group) catch problem {
@@ -137,6 +161,23 @@ pub fn of_samples(samples: [Sample]) -> Curves {
   // Nothing is left out without cause.
   claim every omission in result.omissions { is_justified(omission, result.points) }
 
+  // No sample vanishes or counts twice, even if another is just like it.
+  claim every sample in samples {
+    result.corrected.sum(each => each.point.samples.count_of(sample))
+        + result.omissions.sum(omission => omission.samples.count_of(sample))
+      == samples.count_of(sample)
+  } by {
+    copies_corrected(sample, samples, result.corrected)
+    copies_omitted(sample, samples, result.omissions)
+  }
+
+  // A negative entrance pressure is never passed over, or left out under another name.
+  claim every sample in samples { is_reported_if_negative(sample, samples, result.omissions) }
+
+  claim every i in 1..result.corrected.size {
+    result.corrected[i - 1].point.condition < result.corrected[i].point.condition
+  }
+
   var (points, omissions) = remove_entrance_pressures(samples)
   points.sort_by(point => point.condition)
   prove are_distinct(points)
@@ -161,6 +202,16 @@ pub fn of_samples(samples: [Sample]) -> Curves {
       is_whole_step(omission.samples, omission.condition, samples)
         and is_justified(omission, points)
     }
+
+    invariant every i in 1..corrected.size {
+      corrected[i - 1].point.condition < corrected[i].point.condition
+    }
+
+    invariant every each in corrected {
+      every later in points[at..] { each.point.condition < later.condition }
+    }
+
+    invariant every sample in samples { is_reported_if_negative(sample, samples, omissions) }
 
     next = rabinowitsch.correct(points, at) catch problem {
       reason = Reason.rabinowitsch(problem)

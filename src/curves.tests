@@ -1,7 +1,7 @@
 import random
 import ./die_table { Millimeters }
 import ./lab { sample }
-import ./runs { Diameter, Speed }
+import ./runs { Diameter, MillimetersPerMinute, Speed }
 
 test "a point with a negative entrance pressure doesn't shape its neighbors' slopes" {
   curves = of_samples([
@@ -15,6 +15,31 @@ test "a point with a negative entrance pressure doesn't shape its neighbors' slo
   expect curves.corrected.map(each => each.point.wall_stress) == [100.0, 200.0]
   expect curves.corrected.all(each => each.slope.is_near(0.5, 1e-12))
   expect curves.omissions.map(each => each.reason) == [:bagley(:negative_entrance(-1000.0))]
+}
+
+test "identical readings each count, whether their step is corrected or left out" {
+  (twice, alone) = (sample(10, 5000), sample(10, 7000, speed: 2))
+  long = sample(20, 9000)
+  fast = [sample(10, 9000, speed: 4), sample(20, 17_000, speed: 4)]
+  curves = of_samples([twice, alone, long, alone, twice] + fast)
+  expect curves.corrected.map(each => each.point.samples) == [[twice, long, twice], fast]
+  expect curves.omissions.map(each => each.samples) == [[alone, alone]]
+}
+
+test "a point that's left out for its slope is still its neighbor's neighbor" {
+  curves = of_samples([(1, 200), (4, 100), (16, 800)].flat_map(((speed, stress)) => [
+    sample(5, 20 * stress, MillimetersPerMinute(speed)),
+    sample(10, 40 * stress, MillimetersPerMinute(speed)),
+  ]))
+  expect curves.omissions.map(each => each.reason) == [:rabinowitsch(:no_rise)]
+  expect curves.corrected.map(each => each.point.wall_stress) == [100.0, 800.0]
+  expect curves.corrected[0].slope.is_near(0.5, 1e-12)
+  expect curves.corrected[1].slope.is_near(1.5, 1e-12)
+}
+
+test "an empty batch has no points" {
+  curves = of_samples([])
+  expect curves.corrected.is_empty() and curves.omissions.is_empty()
 }
 
 test "rates on either side of a step's edge aren't matched" {

@@ -1,0 +1,33 @@
+// Counts the copies of a sample, from the number of times that its step appears.
+
+part of curves
+
+proof fn copies_in_step(sample: Sample, condition: Condition, samples: [Sample]) {
+  claim samples_at(condition, samples).count_of(sample)
+    == if is_at(sample, condition) { samples.count_of(sample) } else { 0 }
+}
+
+proof fn copies_corrected(sample: Sample, samples: [Sample], corrected: [Corrected]) {
+  require every each in corrected {
+    is_whole_step(each.point.samples, each.point.condition, samples)
+  }
+
+  claim corrected.sum(each => each.point.samples.count_of(sample))
+    == times_corrected(sample, corrected) * samples.count_of(sample)
+
+  if corrected.last() is some(last) {
+    copies_corrected(sample, samples, corrected[..corrected.size - 1])
+    copies_in_step(sample, last.point.condition, samples)
+  }
+}
+
+proof fn copies_omitted(sample: Sample, samples: [Sample], omissions: [Omission]) {
+  require every each in omissions { is_whole_step(each.samples, each.condition, samples) }
+  claim omissions.sum(omission => omission.samples.count_of(sample))
+    == times_omitted(sample, omissions) * samples.count_of(sample)
+
+  if omissions.last() is some(last) {
+    copies_omitted(sample, samples, omissions[..omissions.size - 1])
+    copies_in_step(sample, last.condition, samples)
+  }
+}

@@ -1,9 +1,10 @@
 // Reads a folder's runs, and looks up their dies.
 
 import io
-import ./calibrations { Calibrations }
+import ./calibrations { Calibrations, was_looked_up }
+import ./die_table { Die }
 import ./report { millimeters }
-import ./runs { Header }
+import ./runs { Header, Run }
 import ./samples { Sample }
 
 // Why a run is left out of the batch.
@@ -32,7 +33,39 @@ fn explain_mismatch(mismatch: samples.Mismatch, header: Header) -> Text {
   }
 }
 
+// Whether these are all of a run's readings, in order, on the die that's known by its serial.
+spec fn are_samples_of(samples: [Sample], run: Run, known: Map<Text, Die>) -> Bool {
+  samples.map(sample => sample.reading) == run.readings and every sample in samples {
+    sample.setup.header == run.header and known.get(run.header.serial) == sample.setup.die
+  }
+}
+
+spec fn agrees(header: Header, known: Map<Text, Die>) -> Bool {
+  known.get(header.serial) is some(die) and die.serial == header.serial and die.bore == header.bore
+}
+
 pub fn read_samples(file: Path, edit dies: Calibrations) -> List<Sample> {
+  claim if succeeds {
+    any io.read_text(path, _) returned text {
+      path == file and runs.parse(text) returns run and are_samples_of(result, run, dies.known)
+    }
+  }
+
+  // A run that can be read is accepted, unless it has no die or disagrees with it.
+  claim io.read_text(file, _) called
+  claim after io.read_text(_, _) returned text {
+    if runs.parse(text) returns run { Calibrations.find(serial: run.header.serial) called }
+  }
+
+  claim every io.read_text(_, _) returned text {
+    if runs.parse(text) returns run { succeeds == agrees(run.header, dies.known) }
+  }
+
+  claim every serial, die in old dies.known { dies.known.get(serial) == die }
+  claim every serial, die in dies.known {
+    (old dies.known).get(serial) == die or was_looked_up(serial, die)
+  }
+
   text = io.read_text(file) catch e { fail Refusal { reason: "{e.reason}" } }
   run = runs.parse(text) catch e { fail Refusal { reason: e.message() } }
   serial = run.header.serial

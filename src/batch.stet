@@ -14,6 +14,8 @@ pub fn run_names(folder: Path) -> List<Text> {
   io.list_names(folder).filter(name => name.lower_ascii().ends_with(".run"))
 }
 
+pub fn run_path(folder: Path, name: Str) -> Path { "{folder}/{name}" }
+
 fn explain_lookup(problem: calibrations.Problem, serial: Str) -> Text {
   match problem {
     :not_listed => "die {serial} isn't in the die table"

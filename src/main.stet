@@ -6,10 +6,24 @@ import grants
 import io
 import system
 import ./batch
-import ./calibrations { Calibrations }
+import ./calibrations { Calibrations, was_looked_up }
 import ./curves
 import ./report
 import ./samples { Sample }
+
+// A sample's die is the one that the library returned for the serial in its run's header.
+claim before curves.of_samples(samples) {
+  every sample in samples { was_looked_up(sample.setup.header.serial, sample.setup.die) }
+}
+
+// A serial stands for one die throughout the batch.
+claim before curves.of_samples(samples) {
+  every a in samples {
+    every b in samples {
+      if a.setup.die.serial == b.setup.die.serial { a.setup.die == b.setup.die }
+    }
+  }
+}
 
 // Applies the Bagley and Rabinowitsch corrections to the .run files in FOLDER, and prints CSV.
 data Options {
@@ -34,12 +48,38 @@ fn give_up(exit: Exit, message: Str) -> Exit {
 }
 
 fn correct_folder(folder: Path, edit dies: Calibrations) -> Exit {
+  proved require dies.known.is_empty()
+
+  // The curves are made from all the samples of the accepted runs, and from nothing else.
+  claim before curves.of_samples(samples) {
+    samples == batch.read_samples.calls.flat_map(call => call.result else [])
+  }
+
+  claim before curves.of_samples(_) {
+    any batch.run_names(listed) returned names {
+      listed == folder and batch.read_samples.calls.size == names.size and every name in names {
+        batch.read_samples(file: batch.run_path(folder, name)) called
+      }
+    }
+  }
+
   names = batch.run_names(folder) catch e { return give_up(:cant_start, e.unquoted()) }
   if names.is_empty() { return give_up(:cant_start, "the folder has no .run files") }
 
   var samples = List<Sample>(), is_complete = true
-  for name in names {
-    run_samples = batch.read_samples("{folder}/{name}", edit dies) catch refusal {
+  for at, name in names {
+    invariant samples == batch.read_samples.calls.flat_map(call => call.result else [])
+    invariant batch.read_samples.calls.size == at
+    invariant every earlier in names[..at] {
+      batch.read_samples(file: batch.run_path(folder, earlier)) called
+    }
+
+    invariant every serial, die in dies.known { was_looked_up(serial, die) }
+    invariant every sample in samples {
+      dies.known.get(sample.setup.header.serial) == sample.setup.die
+    }
+
+    run_samples = batch.read_samples(batch.run_path(folder, name), edit dies) catch refusal {
       warn("{name}: run left out: {refusal.reason}")
       is_complete = false
       continue

@@ -40,7 +40,11 @@ table Exit    | code: u8 {
   output_lost | 3
 }
 
-fn warn(message: Str) { Log.line("capillary: {system.unquoted_line(message)}") }
+fn warn(message: Str) {
+  claim Log.line.calls.size == 1
+
+  Log.line("capillary: {system.unquoted_line(message)}")
+}
 
 fn give_up(exit: Exit, message: Str) -> Exit {
   warn(message)
@@ -63,6 +67,33 @@ fn correct_folder(folder: Path, edit dies: Calibrations) -> Exit {
     }
   }
 
+  // What's printed is the sheet for those curves, and whatever is left out is reported first.
+  claim never uses Stdout except [io.write_stdout]
+  claim io.write_stdout.calls.size <= 1
+  claim before io.write_stdout(output) {
+    any curves.of_samples(_) returned found {
+      any report.sheet(points) returned text {
+        identical(points, found.corrected) and output == text.bytes
+      }
+    }
+  }
+
+  claim before io.write_stdout(_) {
+    every curves.of_samples(_) returned found {
+      every omission in found.omissions { warn(report.omission(omission)) called }
+    }
+  }
+
+  claim after batch.read_samples(_, _) failed refusal {
+    any warn(message) returned _ { message.ends_with(refusal.reason) }
+  }
+
+  // It only reports success if nothing was left out or lost, and then it always does.
+  claim (result is :complete)
+    == (io.write_stdout returned _
+      and not batch.read_samples failed _
+      and every curves.of_samples(_) returned found { found.omissions.is_empty() })
+
   names = batch.run_names(folder) catch e { return give_up(:cant_start, e.unquoted()) }
   if names.is_empty() { return give_up(:cant_start, "the folder has no .run files") }
 
@@ -70,6 +101,7 @@ fn correct_folder(folder: Path, edit dies: Calibrations) -> Exit {
   for at, name in names {
     invariant samples == batch.read_samples.calls.flat_map(call => call.result else [])
     invariant batch.read_samples.calls.size == at
+    invariant is_complete == not batch.read_samples failed _
     invariant every earlier in names[..at] {
       batch.read_samples(file: batch.run_path(folder, earlier)) called
     }
@@ -89,7 +121,12 @@ fn correct_folder(folder: Path, edit dies: Calibrations) -> Exit {
   }
 
   found = curves.of_samples(samples)
-  for omission in found.omissions { warn(report.omission(omission)) }
+  for at, omission in found.omissions {
+    invariant every earlier in found.omissions[..at] { warn(report.omission(earlier)) called }
+
+    warn(report.omission(omission))
+  }
+
   io.write_stdout(report.sheet(found.corrected)) catch e {
     return give_up(:output_lost, "the output is incomplete: {e}")
   }

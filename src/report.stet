@@ -41,13 +41,35 @@ fn cell(corrected: Corrected, column: Column) -> Text {
   }
 }
 
+spec fn shows(cells: [Text], column: Column, text: Text) -> Bool {
+  cells.get(Int(column)) == printf.replace_control_chars(text)
+}
+
+fn row(corrected: Corrected) -> List<Text> {
+  // What's proved of a point is what's under these titles, in their units.
+  spec point = corrected.point
+  claim shows(result, :entrance_pressure_mpa, number(point.entrance_pressure / 1e6))
+  claim shows(result, :wall_stress_kpa, number(point.wall_stress / 1e3))
+  claim shows(result, :dies, serials(point.dies))
+
+  Column.all.map(column => printf.replace_control_chars(cell(corrected, column)))
+}
+
 pub fn sheet(points: [Corrected]) -> Text {
-  var writer = csv.Writer.for_people(',', line_ending: :lf)
-  writer.write_row(Column.all.map(column => Text(column.name)))
-  for point in points {
-    writer.write_row(Column.all.map(column => printf.replace_control_chars(cell(point, column))))
+  // After the titles, there's a row for each point, in order.
+  claim before csv.Writer.write_row(_, cells) {
+    csv.Writer.write_row.calls.size == 0
+      or (points.get(csv.Writer.write_row.calls.size - 1) is some(point) and cells == row(point))
   }
 
+  claim csv.Writer.write_row.calls.size == points.size + 1
+  claim before csv.Writer.take_text(_) { csv.Writer.write_row.calls.size == points.size + 1 }
+  claim csv.Writer.take_text.calls.size == 1
+  claim any csv.Writer.take_text(_) returned text { text == result }
+
+  var writer = csv.Writer.for_people(',', line_ending: :lf)
+  writer.write_row(Column.all.map(column => Text(column.name)))
+  for point in points { writer.write_row(row(point)) }
   writer.take_text()
 }
 
@@ -63,6 +85,10 @@ fn explain(reason: Reason) -> Text {
 }
 
 pub fn omission(omission: Omission) -> Text {
+  claim if omission.reason is :bagley(:negative_entrance(pascals)) {
+    result.ends_with("negative entrance pressure, {number(pascals / 1e6)} MPa")
+  }
+
   condition = omission.condition
   rate = number(bagley.mean_rate(omission.samples))
   dies = serials(bagley.dies_of(omission.samples))

@@ -70,9 +70,58 @@ fn diameter_of(fields: Map<Field, Text>, field: Field) -> Diameter {
   Millimeters.units(units)
 }
 
+spec fn is_skipped(line: Str) -> Bool { line.trim().is_empty() or line.trim().starts_with("#") }
+
+// Every line that isn't blank, a comment or part of the header has to be a reading.
+spec fn reading_lines(lines: [Str]) -> [Str] {
+  lines.filter(line => not is_skipped(line) and not line.trim().has(':'))
+}
+
+spec fn are_read_from(readings: [Reading], lines: [Str]) -> Bool {
+  readings.size == lines.size
+    and every i, line in lines { parse_reading(line.trim()) == readings[i] }
+}
+
+spec fn names_field(line: Str, field: Field) -> Bool {
+  not is_skipped(line) and line.trim().cut(':') is (name, some(_)) and name.trim() == field.name
+}
+
+spec fn has_value(line: Str, value: Str) -> Bool {
+  line.trim().cut(':') is (_, some(rest)) and rest.trim() == value
+}
+
+// Whether a line gives this value for this field, and no line gives another.
+spec fn is_given(field: Field, value: Str, lines: [Str]) -> Bool {
+  lines.any(line => names_field(line, field)) and every line in lines {
+    if names_field(line, field) { has_value(line, value) }
+  }
+}
+
+spec fn is_diameter_given(field: Field, diameter: Diameter, lines: [Str]) -> Bool {
+  any value: Text {
+    is_given(field, value, lines) and parse_millionths(value) == diameter.units
+  }
+}
+
 pub fn parse(text: Str) -> Run {
+  spec all_lines = text.trim_prefix("\u{feff}").lines()
+  claim if succeeds { are_read_from(result.readings, reading_lines(all_lines)) }
+  claim if succeeds {
+    is_given(:melt, result.header.melt, all_lines)
+      and is_given(:serial, result.header.serial, all_lines)
+      and is_diameter_given(:bore_mm, result.header.bore, all_lines)
+      and is_diameter_given(:barrel_mm, result.header.barrel, all_lines)
+  }
+
   var fields = Map<Field, Text>(), readings = List<Reading>()
-  for index, untrimmed in text.trim_prefix("\u{feff}").lines() {
+  lines = text.trim_prefix("\u{feff}").lines()
+  for index, untrimmed in lines {
+    invariant are_read_from(readings, reading_lines(lines[..index]))
+    invariant every field, value in fields { is_given(field, value, lines[..index]) }
+    invariant every field: Field {
+      fields.has(field) or not lines[..index].any(line => names_field(line, field))
+    }
+
     line = untrimmed.trim()
     number = index + 1
 

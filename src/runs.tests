@@ -28,6 +28,7 @@ test "every field is given once, before the readings" {
 test "a diameter is a number above zero" {
   bore = each("0", "-1", "1 mm", "1e99")
   expect parse(header.replace("1.0", bore) + "1 1") fails :not_a_diameter(:bore_mm)
+  expect parse(header.replace("9.55", bore) + "1 1") fails :not_a_diameter(:barrel_mm)
 }
 
 test "numbers with six places are read exactly" (speed: u32, pressure: u32) {
@@ -37,6 +38,21 @@ test "numbers with six places are read exactly" (speed: u32, pressure: u32) {
   }
 
   expect parse("{header}{reading.speed} {reading.pressure}e-6").readings == [reading]
+}
+
+test "a repeated reading is kept each time" {
+  expect parse("{header}2 3\n2 3\n# 2 4\n1 5\n2 3").readings.map(each => each.pressure / 1_000_000)
+    == [3, 3, 5, 3]
+}
+
+test "a mistake says where it is" {
+  (rest, message) = each(
+    ("colour: red", "line 5: a header has only melt, serial, bore_mm and barrel_mm"),
+    ("bore_mm: 2", "line 5: bore_mm is given twice"),
+    ("1 1\nmelt: PE", "line 6: the header has to come before the readings"),
+    ("", "it has no readings"),
+  )
+  expect parse("{header}{rest}") fails mistake and mistake.message() == message
 }
 
 test "a damaged run is read or refused, without a panic" (position: u16, new_byte: u8?) {

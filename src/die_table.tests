@@ -13,6 +13,12 @@ test "a die is found by its serial" {
   expect dies.find("INCH") == Die { serial: "INCH", bore: 1.5875, length: 25.4 }
 }
 
+test "a calibration is rounded to the nearest nanometer" {
+  dies = load_dies()
+  expect dies.find("FINE") == Die { serial: "FINE", bore: 1.001, length: 10.000001 }
+  expect dies.find("ROUNDED") == Die { serial: "ROUNDED", bore: 1.001, length: 20 }
+}
+
 test "the library ignores case, and returns the table's spelling" {
   expect load_dies().find("a5").serial == "A5"
 }
@@ -21,6 +27,11 @@ test "a serial that isn't listed exactly once has no die" {
   dies = load_dies()
   expect dies.find(each("", "A", "A50", "#", "serial", "A5\0", "A5 1.0")) fails :not_listed
   expect dies.find(each("TWICE", "twice")) fails :listed_twice
+}
+
+test "a serial that's listed twice is refused wherever it sorts" {
+  dies = Table.load(grants.readable("testdata/twice.txt"))
+  expect dies.find(each("A", "B", "C", "D")) fails :listed_twice
 }
 
 test "a table may be empty" {

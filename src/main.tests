@@ -18,6 +18,7 @@ fn with_two_runs(scene: fn()) {
     ("runs/short.run", short),
     ("runs/LONG.RUN", long),
     ("runs/notes.txt", "hello"),
+    ("runs/short.run.bak", short.replace("4 6", "4 7")),
   ]
   scenarios.run(main, autostart: false, files: files, scene)
 }
@@ -25,6 +26,34 @@ fn with_two_runs(scene: fn()) {
 test "two dies give a true flow curve" with scenarios {
   with_two_runs(() => {
     expect run_command(command) == CommandResult { stdout: "{titles}{curve}" }
+  })
+}
+
+test "runs from two barrels give one curve" with scenarios {
+  with_two_runs(() => {
+    // A barrel of 10 mm needs 2.25 times the speed.
+    narrow = run_file("A20", "9 18\n2.25 9\n").replace("barrel_mm: 15", "barrel_mm: 10")
+    write_file("runs/LONG.RUN", narrow)
+    expect run_command(command) == CommandResult { stdout: "{titles}{curve}" }
+  })
+}
+
+test "a run is on the die that its header names, whatever its file is called" with scenarios {
+  with_two_runs(() => {
+    write_file("runs/A5.run", run_file("A10", "1 5\n4 10\n"))
+    write_file("runs/A10.run", run_file("TWIN10", "1 5\n4 10\n"))
+    stdout = titles + curve.replace("A5 A20", "A5 A10 TWIN10 A20")
+    expect run_command(command) == CommandResult { stdout }
+  })
+}
+
+test "a bore that's written alike in a header and in the table agrees" with scenarios {
+  with_two_runs(() => {
+    write_file("fine/a.run", run_file("FINE", "1 5\n4 10\n", bore: "1.001"))
+    write_file("fine/b.run", run_file("ROUNDED", "1 9\n4 18\n", bore: "1.0009996"))
+    result = run_command("--dies testdata/dies.txt fine")
+    expect result.exit_code == 0 and result.stderr == ""
+    expect result.stdout.lines()[1..].map(row => row.split(',').get(1)) == ["1.001", "1.001"]
   })
 }
 

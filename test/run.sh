@@ -37,8 +37,8 @@ diff expected out
 # Each of these entries is damaged or impossible. Their runs come between the two good ones, so A20
 # is looked up in a table that has been reloaded.
 printf 'CUT 1\nBARE\nSMUDGED 1 1O\nCOMMA 1,0 10\nEXTRA 1 10 20\nHUGE 1 1e300\nZERO 1 2\0000\n' >> dies.txt
-printf 'STUBBY 1 1\n' >> dies.txt
-damaged='CUT BARE SMUDGED COMMA EXTRA HUGE ZERO'
+printf 'DOTS 1 1.0.5\nJOINED 1+10\nHEX 1 0x10\nSTUBBY 1 1\n' >> dies.txt
+damaged='CUT BARE SMUDGED COMMA EXTRA HUGE ZERO DOTS JOINED HEX'
 for die in $damaged STUBBY; do write_run "m-$die" "$die" 50 60; done
 expect_exit 1
 diff expected out
@@ -46,7 +46,7 @@ for die in $damaged; do
   expect_text err "capillary: m-$die.run: run left out: the die-table library crashed on die $die,"
 done
 expect_text err "m-STUBBY.run: run left out: die STUBBY is calibrated with a bore that isn't between"
-test "$(grep -c '^capillary:' err)" = 8
+test "$(grep -c '^capillary:' err)" = 11
 
 # The reports on these empty runs are more than a pipe holds, so they stall the batch until they're
 # read. That's after A5 has been looked up, and before the crash.

@@ -6,6 +6,8 @@ TWIN10    1          10
 B10       2          10
 B20       2          20
 INCH      1.5875     25.4
+FINE      1.001      10.0000006
+ROUNDED   1.0009996  20.0000004
 
 # Entries that mustn't be used.
 TWICE     1          10

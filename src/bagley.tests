@@ -38,6 +38,12 @@ test "rates that differ within a step give their geometric mean" {
   expect point.apparent_rate.is_near(30.0 * 1.005, 1e-9)
 }
 
+test "a repeated reading counts in the mean rate too" {
+  // This speed is 1.005 cubed.
+  point = fit([sample(5, 3000), sample(20, 9000, speed: 1.015075), sample(5, 3000)])
+  expect point.samples.size == 3 and point.apparent_rate.is_near(30.0 * 1.005, 1e-5)
+}
+
 test "it takes two dies of different lengths" {
   expect fit([sample(5, 3000)]) fails :one_length
   expect fit([sample(5, 3000), sample(5, 3100)]) fails :one_length

@@ -37,6 +37,16 @@ test "a point that's left out for its slope is still its neighbor's neighbor" {
   expect curves.corrected[1].slope.is_near(1.5, 1e-12)
 }
 
+test "omissions are in order, whichever correction refused them" {
+  curves = of_samples([
+    sample(10, 5000, speed: 4),
+    sample(10, 5000, speed: 2),
+    sample(20, 9000, speed: 2),
+    sample(10, 5000, speed: 1),
+  ])
+  expect curves.omissions.map(each => each.samples[0].reading.speed) == [1, 2, 4]
+}
+
 test "an empty batch has no points" {
   curves = of_samples([])
   expect curves.corrected.is_empty() and curves.omissions.is_empty()

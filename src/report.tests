@@ -1,4 +1,5 @@
 import ./lab { sample }
+import ./runs { MillimetersPerMinute }
 import ./samples { Sample }
 
 fn omissions(samples: [Sample]) -> List<Text> {
@@ -18,6 +19,15 @@ test "each point is a row, in the units of its columns" {
     `"PP, 230 C",1,30,37.5,100,2666.67,1,0.5,1x10 1x20`,
     `"PP, 230 C",1,120,150,200,1333.33,1.5,0.5,1x10 1x20`,
   ]
+}
+
+test "a melt or a serial isn't run as a formula" {
+  found = curves.of_samples([1, 4].flat_map(speed => [
+    sample(10, 5000 * speed, MillimetersPerMinute(speed), melt: "=1+1", serial: "@A"),
+    sample(20, 9000 * speed, MillimetersPerMinute(speed), melt: "=1+1", serial: "B"),
+  ]))
+  row = sheet(found.corrected).lines()[1].replace(`"`, "")
+  expect row.starts_with("'=1+1,") and row.ends_with(",'@A B")
 }
 
 test millimeters {

@@ -51,7 +51,6 @@ proof fn denominator_is_positive(samples: [Sample]) {
     sum_of_distances(earlier, length_of(last))
     added = earlier.sum(s => squared_distance(s, length_of(last)))
     prove denominator(samples) == denominator(earlier) + added
-    prove added >= 0
     prove if added == 0 {
       every s in earlier { length_of(s) == length_of(last) }
     }

@@ -2,11 +2,6 @@
 
 part of curves
 
-proof fn copies_in_step(sample: Sample, condition: Condition, samples: [Sample]) {
-  claim samples_at(condition, samples).count_of(sample)
-    == if is_at(sample, condition) { samples.count_of(sample) } else { 0 }
-}
-
 proof fn copies_corrected(sample: Sample, samples: [Sample], corrected: [Corrected]) {
   require every each in corrected {
     is_whole_step(each.point.samples, each.point.condition, samples)
@@ -17,7 +12,6 @@ proof fn copies_corrected(sample: Sample, samples: [Sample], corrected: [Correct
 
   if corrected.last() is some(last) {
     copies_corrected(sample, samples, corrected[..corrected.size - 1])
-    copies_in_step(sample, last.point.condition, samples)
   }
 }
 
@@ -28,6 +22,5 @@ proof fn copies_omitted(sample: Sample, samples: [Sample], omissions: [Omission]
 
   if omissions.last() is some(last) {
     copies_omitted(sample, samples, omissions[..omissions.size - 1])
-    copies_in_step(sample, last.condition, samples)
   }
 }

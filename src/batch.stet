@@ -11,6 +11,17 @@ import ./samples { Sample }
 pub data Refusal { reason: Text }
 
 pub fn run_names(folder: Path) -> List<Text> {
+  // No run in the folder is passed over, or read twice.
+  claim fails == io.list_names failed _
+  claim if succeeds {
+    any io.list_names(listed) returned names {
+      listed == folder and every name in names + result {
+        result.count_of(name)
+          == if name.lower_ascii().ends_with(".run") { names.count_of(name) } else { 0 }
+      }
+    }
+  }
+
   io.list_names(folder).filter(name => name.lower_ascii().ends_with(".run"))
 }
 

@@ -88,6 +88,10 @@ fn correct_folder(folder: Path, edit dies: Calibrations) -> Exit {
     any warn(message) returned _ { message.ends_with(refusal.reason) }
   }
 
+  // If the folder has a run, it goes on to print, however many runs are refused.
+  claim batch.run_names(folder) called
+  claim after batch.run_names(_) returned names { names.is_empty() or io.write_stdout called }
+
   // It only reports success if nothing was left out or lost, and then it always does.
   claim (result is :complete)
     == (io.write_stdout returned _

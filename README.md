@@ -34,15 +34,31 @@ A run is a UTF-8 file whose name ends in `.run`. It has these four header lines,
     50        9.26
 
 ## How sure it is
-**Proved,** of the points before they're printed:
-- A point's readings come from at least two dies with different serials and lengths. Its list of dies has all of those that it used, and no others.
-- Its readings are all of one melt and one bore, and their apparent shear rates round to the same step of the grid. The formula for that rate is only tested.
-- No reading is used if its run's header disagrees with the calibration about the serial or the bore.
-- No point is built on a line whose exact intercept, the entrance pressure, is negative.
-- Every reading of an accepted run is in a corrected point, or in the list of those left out.
+The proofs are about a batch that finishes. They don't rule out a panic, or running out of memory.
 
-**Checked on every lookup:** the die that the library returns has a positive bore, and is longer than its bore.
+**Proved, from a run's file to its readings:**
+- Every `.run` file in the folder is tried, however many others are refused. An accepted run has the header that its file gives, and a reading for each other line that isn't blank or a comment. Turning a line's text into numbers is only tested, and so is accepting a well-formed file.
+- A run's die is the one that the library returned for the serial in its header, and a serial stands for one die throughout a batch. That the library's answer is what the table's file says is only tested.
+- A run that can be read, and whose die is found, is used exactly when its header agrees with the calibration about the serial and the bore.
+- A reading's apparent shear rate is 8 × piston speed × barrel² / bore³, worked out in floats, and its step is 100 log10 of that, rounded. The size of the rounding error is only tested.
 
-**Only tested:** the C library, recovering from its crashes, reading runs, and printing points and reports. So are the corrected values themselves, and that good points aren't left out, which are compared with a slow model and with the exact flow of power-law melts.
+**Proved, of each corrected point:**
+- It's built from all the accepted readings of one melt, bore and step, and from no others.
+- Those come from at least two dies with different serials and lengths. Each has the point's bore, which is positive, and is longer than that bore. The point's list of dies has all of those that it used, and no others.
+- Its entrance pressure and wall stress are those of the exact least-squares line through those readings, whose intercept isn't negative. The last division, which gives a float, is left to Stet's library and only tested.
+- Its slope is that of log stress against log rate, between the nearest steps on either side that have its melt and bore and a usable line. At the end of a curve, the point stands in for the missing side.
+
+**Proved, of what's left out:**
+- Every reading of an accepted run is in exactly one corrected point or omission. Identical readings each count.
+- A step is only left out for a reason that's true of it.
+- A step whose line has a negative entrance pressure is always left out for that reason, and its report gives the value.
+
+**Proved, of the output:**
+- The CSV writer gets one row for each corrected point, sorted by melt, bore and step, with that point's entrance pressure, wall stress and dies in their columns. What it returns is what's printed.
+- Each refused run and each omission is passed to the function that logs a line. The batch counts as complete exactly when nothing was left out and the output was written.
+
+**Checked as it runs:** each die that the library returns has a positive bore and is longer than its bore, which the proof about a point's dies rests on. A point's entrance pressure is also checked not to be negative once it's a float.
+
+**Only tested,** besides what's named above: the C library, and recovering from its crashes; a point's mean rate, true rate and viscosity; the other columns, and formatting numbers and lists of dies; the wording of other reports; and the exit codes. The corrected values are compared with a slow model and with the exact flow of power-law melts, both with several barrels.
 
 A batch is held in memory. One of 120,000 runs and 2.4 million readings, with 400 crashes, took 12 seconds and 750 MB.

@@ -54,11 +54,11 @@ The proofs are about a batch that finishes. They don't rule out a panic, or runn
 - A step whose line has a negative entrance pressure is always left out for that reason, and its report gives the value.
 
 **Proved, of the output:**
-- The CSV writer gets one row for each corrected point, sorted by melt, bore and step, with that point's entrance pressure, wall stress and dies in their columns. What it returns is what's printed.
-- Each refused run and each omission is passed to the function that logs a line. The batch counts as complete exactly when nothing was left out and the output was written.
+- The CSV writer gets one row for each corrected point, with that point's entrance pressure, wall stress and dies in their columns. What it returns is what's printed.
+- The reason for each refused run, and the report on each omission, is passed to the function that logs a line. The batch counts as complete exactly when nothing was left out and the output was written.
 
 **Checked as it runs:** each die that the library returns has a positive bore and is longer than its bore, which the proof about a point's dies rests on. A point's entrance pressure is also checked not to be negative once it's a float.
 
-**Only tested,** besides what's named above: the C library, and recovering from its crashes; a point's mean rate, true rate and viscosity; the other columns, and formatting numbers and lists of dies; the wording of other reports; and the exit codes. The corrected values are compared with a slow model and with the exact flow of power-law melts, both with several barrels.
+**Only tested,** besides what's named above: the C library, and recovering from its crashes; a point's mean rate, true rate and viscosity; the titles, the other columns and the order of the rows; formatting numbers and lists of dies; the wording of other reports; and the exit codes. The corrected values are compared with a slow model and with the exact flow of power-law melts, both with several barrels.
 
 A batch is held in memory. One of 120,000 runs and 2.4 million readings, with 400 crashes, took 12 seconds and 750 MB.

@@ -6,8 +6,8 @@ const command = "--dies testdata/dies.txt runs"
 const titles = "melt,bore_mm,apparent_rate_per_s,true_rate_per_s,wall_stress_kpa,viscosity_pa_s,entrance_pressure_mpa,power_law_slope,dies\n"
 const curve = "PP,1,30,37.5,100,2666.67,1,0.5,A5 A20\nPP,1,120,150,200,1333.33,2,0.5,A5 A20\n"
 
-fn run_file(serial: Str, readings: Str, bore: Str = "1.0") -> Text {
-  "melt: PP\nserial: {serial}\nbore_mm: {bore}\nbarrel_mm: 15\n{readings}"
+fn run_file(serial: Str, readings: Str, bore: Str = "1.0", barrel: Str = "15") -> Text {
+  "melt: PP\nserial: {serial}\nbore_mm: {bore}\nbarrel_mm: {barrel}\n{readings}"
 }
 
 // Runs a test's commands on a machine whose two runs give `curve`.
@@ -99,6 +99,25 @@ test "a negative entrance pressure is reported, and gives no point" with scenari
     write_file("runs/b.run", run_file("A20", "2 13\n"))
     stderr = "capillary: PP, 1 mm bore, 60/s (dies: A5 A20): point left out: negative entrance pressure, -1 MPa\n"
     expect run_command(command) == CommandResult { exit_code: 1, stdout: "{titles}{curve}", stderr }
+  })
+}
+
+test "a slope isn't taken between two rates that are almost the same" with scenarios {
+  with_two_runs(() => {
+    // Two rheometers are each set to about 70/s, where there's a step's edge, and to 300/s. The
+    // melt's slope is a half, and their pressures agree to 1%.
+    write_file("edge/a.run", run_file("A5", "2.33 4.58\n10 9.49\n"))
+    write_file("edge/b.run", run_file("A20", "2.33 13.74\n10 28.46\n"))
+    write_file("edge/c.run", run_file("A5", "5.76 4.6\n24.67 9.49\n", barrel: "9.55"))
+    write_file("edge/d.run", run_file("A20", "5.76 13.85\n24.67 28.46\n", barrel: "9.55"))
+    result = run_command("--dies testdata/dies.txt edge")
+    expect result.stdout.lines()[1..] == [
+      "PP,1,70.0435,87.5709,154.167,1760.48,1.51667,0.499765,A5 A20",
+      "PP,1,299.998,376.896,316.167,838.869,3.16667,0.493748,A5 A20",
+    ]
+    expect result.exit_code == 1
+    expect result.stderr
+      == "capillary: PP, 1 mm bore, 69.9/s (dies: A5 A20): point left out: the nearest usable rate is too close to take a slope from\n"
   })
 }
 

@@ -58,6 +58,25 @@ test "rates on either side of a step's edge aren't matched" {
   expect curves.omissions.map(each => each.reason) == [:bagley(:one_length), :bagley(:one_length)]
 }
 
+test "a little noise in the pressures is never much in a slope, however close the rates" (
+  seed: u32,
+) {
+  // The melt's slope is a half, its stresses are off by up to 0.1%, and its rates are within 10%.
+  var rng = random.new(seed), samples = List<Sample>()
+  for _ in 0..2 + rng.below(6) {
+    speed = MillimetersPerMinute.units(2_000_000 + rng.below(200_000))
+    stress = 1e5 * F64(speed).sqrt() * (0.999 + 0.002 * rng.float())
+    pascals = stress.round().to_int() else panic("a stress is finite")
+    samples.append([sample(5, 27 * pascals, speed), sample(20, 87 * pascals, speed)])
+  }
+
+  curves = of_samples(samples)
+  for each in curves.corrected { expect each.slope.is_near(0.5, 0.1) }
+
+  // Only the ends of the curve can lack a slope.
+  expect curves.omissions.size <= 2
+}
+
 test "readings from two barrels are matched by their rates, and not by their speeds" {
   curves = of_samples([
     sample(10, 5000, speed: 4, barrel: 15),

@@ -46,11 +46,18 @@ spec fn log_slope(low: Point, high: Point) -> F64 {
   (high.wall_stress / low.wall_stress).ln() / (high.apparent_rate / low.apparent_rate).ln()
 }
 
-// Whether `slope` is that between the point's neighbors.
+// Whether the rates differ by a whole step of the grid, and not just by the edge between two steps.
+spec fn are_a_step_apart(low: Point, high: Point) -> Bool {
+  100.0 * (high.apparent_rate / low.apparent_rate).log10() >= 1.0
+}
+
+// Whether `slope` is that between the point's neighbors, and their rates can be told apart.
 pub spec fn is_local_slope(slope: F64, point: Point, points: [Point]) -> Bool {
   any low in points {
     any high in points {
-      are_neighbors(low, high, point, points) and identical(slope, log_slope(low, high))
+      are_neighbors(low, high, point, points)
+        and are_a_step_apart(low, high)
+        and identical(slope, log_slope(low, high))
     }
   }
 }

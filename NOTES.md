@@ -4,7 +4,7 @@
 - **How closely must two bores agree?** The spec gives no tolerance, so there is none: 1.0 and 1.000 are one bore, and 1.002 is another. That holds between a run's header and its calibration, and between the dies of a point. If the table holds measured bores and not nominal ones, the lab has to choose a tolerance.
 - **How fine is the grid?** It has 100 steps to a decade, counted from 1/s, so matched rates are within 2.3% of each other. Pressures aren't adjusted for that difference, which a coarser grid would turn into a false entrance pressure.
 - **Should a point with a negative entrance pressure be printed with a warning?** For now it's reported and left out, and it doesn't shape its neighbors' slopes either.
-- **How far apart must two rates be to give a slope?** For now any two steps will do, and rates on either side of a step's edge can be almost equal. If a point's slope comes from just such a pair, it's mostly noise, and nothing is reported. With only 101.157/s and 101.16/s on a curve, 10 Pa in one pressure gives a slope of 0.056 and a true rate five times the apparent one. The lab would have to choose a smallest span.
+- **How far apart must two rates be to give a slope?** For now it's one step of the grid, 2.3%, since closer rates count as the same elsewhere. At that span, 0.2% between two stresses still moves the slope by 0.09, and nothing is reported. The lab may want a wider one.
 
 ## Rules that must always hold
 1. Every corrected point comes from at least two dies of one bore and different lengths, and names exactly the dies that it came from.
@@ -19,7 +19,7 @@
 - Runs from different barrels are combined, by their apparent rates and not their piston speeds.
 - The Bagley line is the least-squares line through all of a step's readings, so repeated readings each count. A point's apparent rate is their geometric mean.
 - The local slope is that of log wall stress against log apparent rate, between the point's two neighbors on its curve. At the end of a curve, it's between the point and its one neighbor. A point that's left out for its own slope still counts as a neighbor.
-- A point is also left out and reported if pressure doesn't rise with length, if its local slope isn't positive, or if its curve has no other point.
+- A point is also left out and reported if pressure doesn't rise with length, if its local slope isn't positive, if its curve has no other point, or if it ends a curve and its neighbor's rate is less than a step (2.3%) from its own.
 - Any mistake in a run's file leaves out the whole run. That includes an unknown header line, and a number that isn't above zero.
 - Numbers are rounded to six decimal places as they're read, so lengths to a nanometer and pressures to a pascal. Results have six significant digits.
 - In a run, a comment takes a whole line, so a melt's name may have a `#`. In the die table, `#` starts a comment anywhere.

@@ -46,7 +46,7 @@ The proofs are about a batch that finishes. They don't rule out a panic, or runn
 - It's built from all the accepted readings of one melt, bore and step, and from no others.
 - Those come from at least two dies with different serials and lengths. Each has the point's bore, which is positive, and is longer than that bore. The point's list of dies has all of those that it used, and no others.
 - Its entrance pressure and wall stress are those of the exact least-squares line through those readings, whose intercept isn't negative. The last division, which gives a float, is left to Stet's library and only tested.
-- Its slope is that of log stress against log rate, between the nearest steps on either side that have its melt and bore and a usable line. At the end of a curve, the point stands in for the missing side.
+- Its slope is that of log stress against log rate, between the nearest steps on either side that have its melt and bore and a usable line. At the end of a curve, the point stands in for the missing side. The two rates are at least a step (2.3%) apart.
 
 **Proved, of what's left out:**
 - Every reading of an accepted run is in exactly one corrected point or omission. Identical readings each count.

@@ -3,11 +3,12 @@
 //     true wall rate = apparent rate * (3 n + 1) / (4 n)
 
 import ./bagley { Point }
+import ./samples
 
 pub type Corrected { pub readonly point: Point, pub readonly slope: F64 }
   claim @slope > 0.0 and @slope.is_finite()
 
-pub type Problem = lone_point | no_rise
+pub type Problem = lone_point | too_close | no_rise
 
 pub fn Corrected.true_rate(self) -> F64 {
   @point.apparent_rate * (3.0 * @slope + 1.0) / (4.0 * @slope)
@@ -68,6 +69,11 @@ pub spec fn is_problem_of(problem: Problem, point: Point, points: [Point]) -> Bo
     :lone_point => every other in points {
       if share_curve(other, point) { other.condition.step == point.condition.step }
     }
+    :too_close => any low in points {
+      any high in points {
+        are_neighbors(low, high, point, points) and not are_a_step_apart(low, high)
+      }
+    }
     :no_rise => any slope: F64 {
       is_local_slope(slope, point, points) and not (slope > 0.0 and slope.is_finite())
     }
@@ -98,6 +104,11 @@ pub fn correct(points: [Point], at: Size) -> Corrected {
   if low == high { fail Problem.lone_point }
 
   prove are_neighbors(points[low], points[high], point, points)
+
+  // Rates on either side of a step's edge may be almost equal, and their slope would be all noise.
+  span = samples.steps_between(points[low].apparent_rate, points[high].apparent_rate)
+  if not (span >= 1.0) { fail Problem.too_close }
+
   slope = slope_between(points[low], points[high])
   prove is_local_slope(slope, point, points)
   if not (slope > 0.0 and slope.is_finite()) { fail Problem.no_rise }

@@ -35,6 +35,12 @@ test "a point of another melt or bore isn't a neighbor" {
   expect correct([point(1, 300), point(32, 600, bore: 2)], each(0, 1)) fails :lone_point
 }
 
+test "a slope takes rates that are a whole step apart" {
+  // A step is 2.329%, and each pair is on neighboring steps.
+  expect correct([point(1, 10_000), point(1.0232, 10_232)], each(0, 1)) fails :too_close
+  expect correct([point(1, 10_000), point(1.0233, 10_233)], each(0, 1)).slope.is_near(1.0, 1e-9)
+}
+
 test "stress has to rise with rate" {
   expect correct([point(1, 300), point(4, each(300, 299))], each(0, 1)) fails :no_rise
 }

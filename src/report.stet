@@ -80,6 +80,7 @@ fn explain(reason: Reason) -> Text {
       "negative entrance pressure, {number(pascals / 1e6)} MPa"
     :bagley(:no_wall_stress) => "pressure doesn't rise with the die's length"
     :rabinowitsch(:lone_point) => "there's no other usable rate to take a slope from"
+    :rabinowitsch(:too_close) => "the nearest usable rate is too close to take a slope from"
     :rabinowitsch(:no_rise) => "wall stress doesn't rise with the shear rate"
   }
 }

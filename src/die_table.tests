@@ -44,6 +44,12 @@ test "a table may have a byte-order mark, CR LF and no last line ending" {
   expect dies.find("FIRST").length == 5 and dies.find("LAST").length == 10
 }
 
+test "a table's lines may end in CR alone, and a comment ends there" {
+  dies = Table.load(grants.readable("testdata/cr.txt"))
+  expect dies.find("FIRST").length == 5 and dies.find("LAST").length == 10
+  expect dies.find("TWICE") fails :listed_twice
+}
+
 test "a table that can't be read is a failure" {
   expect Table.load(grants.readable("testdata")) fails glue.LibraryError {
     message: "Is a directory",

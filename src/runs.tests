@@ -45,6 +45,11 @@ test "a repeated reading is kept each time" {
     == [3, 3, 5, 3]
 }
 
+test "a comment ends at a CR, and doesn't hide the readings after it" {
+  run = parse("{header}1 3\n# second sweep\r16 12\r64 24\r")
+  expect run.readings.map(each => each.speed) == [1, 16, 64]
+}
+
 test "a mistake says where it is" {
   (rest, message) = each(
     ("colour: red", "line 5: a header has only melt, serial, bore_mm and barrel_mm"),

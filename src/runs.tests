@@ -50,6 +50,28 @@ test "a comment ends at a CR, and doesn't hide the readings after it" {
   expect run.readings.map(each => each.speed) == [1, 16, 64]
 }
 
+table Ending | text: Str {
+  lf         | "\n"
+  cr_lf      | "\r\n"
+  cr         | "\r"
+}
+
+test "a run reads the same however each of its lines ends" (endings: [Ending; 9]) {
+  lines = header.lines() + ["# first", "1 3", " ", "# second", "4 6"]
+  var text = ""
+  for at, line in lines { text.add("{line}{endings[at].text}") }
+
+  expect parse(text) == Run {
+    header: Header { melt: "PP #2", serial: "A5", bore: 1, barrel: 9.55 },
+    readings: [
+      Reading { speed: 1, pressure: 3_000_000 },
+      Reading { speed: 4, pressure: 6_000_000 },
+    ],
+  }
+
+  expect parse("{text}oops") fails :bad_reading(10)
+}
+
 test "a mistake says where it is" {
   (rest, message) = each(
     ("colour: red", "line 5: a header has only melt, serial, bore_mm and barrel_mm"),

@@ -30,9 +30,14 @@ END
 expect_exit 2
 expect_text err "can't load the die table: No such file or directory"
 
-printf 'A5 1 5\nA20 1 20\n' > dies.txt
-expect_exit 0
-diff expected out
+# The table reads the same however its comments and its entries end.
+for comment_end in '\r' '\r\n' '\n'; do
+  for entry_end in '\r' '\r\n' '\n'; do
+    printf "# dies${comment_end}A5 1 5${entry_end}# long${comment_end}A20 1 20${entry_end}" > dies.txt
+    expect_exit 0
+    diff expected out
+  done
+done
 
 # Each of these entries is damaged or impossible. Their runs come between the two good ones, so A20
 # is looked up in a table that has been reloaded.

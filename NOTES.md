@@ -22,6 +22,7 @@
 - A point is also left out and reported if pressure doesn't rise with length, if its local slope isn't positive, if its curve has no other point, or if it ends a curve and its neighbor's rate is less than a step (2.3%) from its own.
 - Any mistake in a run's file leaves out the whole run. That includes an unknown header line, and a number that isn't above zero.
 - Numbers are rounded to six decimal places as they're read, so lengths to a nanometer and pressures to a pascal. Results have six significant digits.
+- In a run and in the die table, a line ends in LF, CR LF or CR alone.
 - In a run, a comment takes a whole line, so a melt's name may have a `#`. In the die table, `#` starts a comment anywhere.
 - `.run` may be in any case. Other files are ignored, and subfolders aren't searched. A folder with no runs is an error.
 - The library ignores the case of a serial, but a header has to spell it as the table does. A serial that's listed twice, in any case, isn't used.

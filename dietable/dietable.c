@@ -7,7 +7,8 @@
 #include <string.h>
 #include <strings.h>
 
-#define BLANKS " \t\r\n"
+#define BLANKS " \t"
+#define LINE_ENDS "\r\n"
 #define BYTE_ORDER_MARK "\xef\xbb\xbf"
 #define MAX_MM 1e12
 
@@ -26,11 +27,7 @@ static int compare_entries(const void *a, const void *b) {
 }
 
 /* Adds the line's entry, if it has one. Returns 0 if memory ran out. */
-static int add_line(dt_table *table, char *line, size_t size) {
-  /* A zero byte is damage, and mustn't pass for the end of a shorter number. */
-  for (size_t i = 0; i < size; i++)
-    if (line[i] == '\0') line[i] = '?';
-
+static int add_line(dt_table *table, char *line) {
   line[strcspn(line, "#")] = '\0';
   if (strncmp(line, BYTE_ORDER_MARK, 3) == 0) line += 3;
   line += strspn(line, BLANKS);
@@ -52,13 +49,25 @@ static int add_line(dt_table *table, char *line, size_t size) {
   return 1;
 }
 
+/* Adds the lines of a text, which end in CR, LF or both. Returns 0 if memory ran out. */
+static int add_text(dt_table *table, char *text, size_t size) {
+  /* A zero byte is damage, and mustn't pass for the end of a shorter number. */
+  for (size_t i = 0; i < size; i++)
+    if (text[i] == '\0') text[i] = '?';
+
+  char *rest;
+  for (char *line = strtok_r(text, LINE_ENDS, &rest); line; line = strtok_r(NULL, LINE_ENDS, &rest))
+    if (!add_line(table, line)) return 0;
+  return 1;
+}
+
 static int add_lines(dt_table *table, FILE *file) {
-  char *line = NULL;
+  char *text = NULL;
   size_t capacity = 0;
   ssize_t size;
   int ok = 1;
-  while (ok && (size = getline(&line, &capacity, file)) >= 0) ok = add_line(table, line, size);
-  free(line);
+  while (ok && (size = getline(&text, &capacity, file)) >= 0) ok = add_text(table, text, size);
+  free(text);
   return ok && feof(file) && !ferror(file);
 }
 

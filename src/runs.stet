@@ -104,7 +104,7 @@ spec fn is_diameter_given(field: Field, diameter: Diameter, lines: [Str]) -> Boo
 }
 
 pub fn parse(text: Str) -> Run {
-  spec all_lines = text.trim_prefix("\u{feff}").lines()
+  spec all_lines = text.trim_prefix("\u{feff}").lines().flat_map(line => line.split_text("\r"))
   claim if succeeds { are_read_from(result.readings, reading_lines(all_lines)) }
   claim if succeeds {
     is_given(:melt, result.header.melt, all_lines)
@@ -114,7 +114,9 @@ pub fn parse(text: Str) -> Run {
   }
 
   var fields = Map<Field, Text>(), readings = List<Reading>()
-  lines = text.trim_prefix("\u{feff}").lines()
+
+  // A line may end in CR alone too, or a comment would hide the readings after it.
+  lines = text.trim_prefix("\u{feff}").lines().flat_map(line => line.split_text("\r"))
   for index, untrimmed in lines {
     invariant are_read_from(readings, reading_lines(lines[..index]))
     invariant every field, value in fields { is_given(field, value, lines[..index]) }

@@ -39,6 +39,16 @@ for comment_end in '\r' '\r\n' '\n'; do
   done
 done
 
+# A pipe can't be read again after a crash, so it's refused as a table, however it's named.
+mkfifo pipe
+ln -s pipe link
+for table in /dev/stdin /dev/fd/0 pipe link; do
+  code=0
+  cat dies.txt | timeout 60 "$PROGRAM" --dies "$table" runs > out 2> err || code=$?
+  expect_text err "capillary: can't load the die table: it has to be an ordinary file"
+  test "$code" = 2
+done
+
 # Each of these entries is damaged or impossible. Their runs come between the two good ones, so A20
 # is looked up in a table that has been reloaded.
 printf 'CUT 1\nBARE\nSMUDGED 1 1O\nCOMMA 1,0 10\nEXTRA 1 10 20\nHUGE 1 1e300\nZERO 1 2\0000\n' >> dies.txt

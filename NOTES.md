@@ -27,5 +27,6 @@
 - `.run` may be in any case. Other files are ignored, and subfolders aren't searched. A folder with no runs is an error.
 - The library ignores the case of a serial, but a header has to spell it as the table does. A serial that's listed twice, in any case, isn't used.
 - The library aborts when it's asked for a damaged entry, which is one that isn't a serial and two numbers. Other entries still work.
+- The die table has to be an ordinary file and not a pipe, since it's read again after a crash.
 - A die keeps its first calibration for the whole batch, even if the table is edited and then reloaded after a crash. If the table can't be reloaded, runs on dies that haven't been looked up yet are left out and reported.
 - Rows are sorted by melt, bore and rate, and a point's dies by length. A melt or serial that a spreadsheet would run as a formula gets a `'` before it.

@@ -138,8 +138,19 @@ fn correct_folder(folder: Path, edit dies: Calibrations) -> Exit {
   if is_complete and found.omissions.is_empty() { :complete } else { :incomplete }
 }
 
+// The die table is read again after a crash, which a pipe or a device doesn't allow.
+fn is_stream(path: Path) -> Bool {
+  // Loading reports a table that's missing, is a folder or can't be reached.
+  stat = io.stat(path) catch _ { return false }
+  stat is some(found) and found.kind is not :file | :folder
+}
+
 fn main() -> u8 {
   options = cli.read<Options>("capillary") catch e { return cli.report(e) }
+  if is_stream(options.dies.path()) {
+    return give_up(:cant_start, "can't load the die table: it has to be an ordinary file").code
+  }
+
   var dies = Calibrations.load(grants.readable(options.dies.path())) catch e {
     return give_up(:cant_start, "can't load the die table: {e.message}").code
   }

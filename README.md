@@ -61,4 +61,4 @@ The proofs are about a batch that finishes. They don't rule out a panic, or runn
 
 **Only tested,** besides what's named above: the C library, and recovering from its crashes; a point's mean rate, true rate and viscosity; the titles, the other columns and the order of the rows; formatting numbers and lists of dies; the wording of other reports; and the exit codes. The corrected values are compared with a slow model and with the exact flow of power-law melts, both with several barrels.
 
-A batch is held in memory. One of 120,000 runs and 2.4 million readings, with 400 crashes, took 12 seconds and 750 MB.
+A batch is held in memory. One of 120,000 runs and 2.4 million readings, with 400 crashes, took 12 seconds and 750 MB. Each run on a damaged entry crashes the library again, which takes 10 ms or more.

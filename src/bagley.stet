@@ -29,6 +29,10 @@ pub type Point {
   }
   claim are_dies_of(@dies, @samples)
   claim every die in @dies { die.bore == @condition.bore and 0 < die.bore < die.length }
+  // Its longest die is at least 1.2 times as long as its shortest.
+  claim any short in @dies {
+    any long in @dies { 10 * long.length.units >= 12 * short.length.units }
+  }
   claim has_usable_line(@samples)
   // Its values are those of the line through all of its samples.
   claim is_quotient(@entrance_pressure, entrance_numerator(@samples), denominator(@samples))
@@ -39,7 +43,7 @@ pub type Point {
   )
   claim not @samples.is_empty() and identical(@apparent_rate, mean_rate(@samples))
 
-pub type Problem = one_length | negative_entrance(pascals: F64) | no_wall_stress
+pub type Problem = one_length | close_lengths | negative_entrance(pascals: F64) | no_wall_stress
 
 spec fn are_dies_of(dies: [Die], samples: [Sample]) -> Bool {
   (every sample in samples { dies.has(sample.setup.die) }) and every die in dies {
@@ -55,23 +59,30 @@ spec fn has_two_lengths(samples: [Sample]) -> Bool {
   }
 }
 
+// There's only a line if the longest die is at least 1.2 times as long as the shortest.
+spec fn has_line(samples: [Sample]) -> Bool {
+  has_two_lengths(samples) and any short in samples {
+    any long in samples { 10 * length_of(long) >= 12 * length_of(short) }
+  }
+}
+
 pub spec fn has_usable_line(samples: [Sample]) -> Bool {
-  has_two_lengths(samples) and entrance_numerator(samples) >= 0 and slope_numerator(samples) > 0
+  has_line(samples) and entrance_numerator(samples) >= 0 and slope_numerator(samples) > 0
 }
 
 pub spec fn has_negative_entrance(samples: [Sample]) -> Bool {
-  has_two_lengths(samples) and entrance_numerator(samples) < 0
+  has_line(samples) and entrance_numerator(samples) < 0
 }
 
 // Whether these samples really have this problem. No two problems can both apply.
 pub spec fn is_problem_of(problem: Problem, samples: [Sample]) -> Bool {
   match problem {
     :one_length => not has_two_lengths(samples)
+    :close_lengths => has_two_lengths(samples) and not has_line(samples)
     :negative_entrance(pascals) => has_negative_entrance(samples)
       and is_quotient(pascals, entrance_numerator(samples), denominator(samples))
-    :no_wall_stress => has_two_lengths(samples)
-      and entrance_numerator(samples) >= 0
-      and slope_numerator(samples) <= 0
+    :no_wall_stress =>
+      has_line(samples) and entrance_numerator(samples) >= 0 and slope_numerator(samples) <= 0
   }
 }
 
@@ -159,6 +170,13 @@ pub fn mean_rate(samples: [Sample]) -> F64 {
   (samples.sum(sample => sample.apparent_rate().ln()) / F64(samples.size)).exp()
 }
 
+// Whether the longest die is at least 1.2 times as long as the shortest. A line through closer
+// lengths would be mostly noise.
+fn are_lengths_far_apart(dies: [Die]) -> Bool {
+  lengths = dies.map(die => i128(die.length.units))
+  lengths.min() is some(shortest) and lengths.max() is some(longest) and 5 * longest >= 6 * shortest
+}
+
 pub fn correct(condition: Condition, samples: [Sample]) -> Point {
   proved require every sample in samples { sample.condition() == condition }
   claim if succeeds { result.condition == condition and result.samples == samples }
@@ -169,6 +187,8 @@ pub fn correct(condition: Condition, samples: [Sample]) -> Point {
   if not dies.any(a => dies.any(b => a.serial != b.serial and a.length != b.length)) {
     fail Problem.one_length
   }
+
+  if not are_lengths_far_apart(dies) { fail Problem.close_lengths }
 
   proof denominator_is_positive(samples)
   line = least_squares(samples)

@@ -51,6 +51,26 @@ test "it takes two dies of different lengths" {
   expect fit([sample(5, 3000, serial: "A"), sample(20, 9000, serial: "A")]) fails :one_length
 }
 
+test "the longest die has to be at least 1.2 times as long as the shortest" {
+  expect fit([sample(30, 13_000), sample(25, 11_000)]).wall_stress == 100.0
+  expect fit([sample(29.999999, 13_000), sample(25, 11_000)]) fails :close_lengths
+  expect fit([sample(30, 13_000), sample(25.000001, 11_000)]) fails :close_lengths
+
+  // No two of these that are next in length would do.
+  expect fit([sample(11, 5400), sample(12, 5800), sample(10, 5000)]).wall_stress == 100.0
+}
+
+test "lengths are compared exactly, however long they are" (extra: u32) {
+  fifth = each(1_000_000 + Int(extra), Int.max_value() / 6 - Int(extra))
+  short = sample(Millimeters.units(5 * fifth), 11_000)
+  expect fit([short, sample(Millimeters.units(6 * fifth), 13_000)]).entrance_pressure == 1000.0
+  expect fit([short, sample(Millimeters.units(6 * fifth - 1), 13_000)]) fails :close_lengths
+}
+
+test "close lengths have no line, whether it would be negative, level or falling" {
+  expect fit([sample(10, 5000), sample(10.01, each(5020, 5000, 4990))]) fails :close_lengths
+}
+
 test "a negative entrance pressure is refused, however small" {
   expect problem_of([sample(10, 3000), sample(20, 7000)]) == :negative_entrance(-1000.0)
   expect problem_of([sample(10, 30_000_000), sample(20, 60_000_001)]) == :negative_entrance(-1.0)

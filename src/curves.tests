@@ -97,6 +97,8 @@ table ModelDie | bore: Int | length: Int {
   short        | 1         | 5
   twin         | 1         | 5
   medium       | 1         | 10
+  near_medium  | 1         | 11
+  past_medium  | 1         | 12
   long         | 1         | 20
   wide_short   | 2         | 10
   wide_long    | 2         | 30
@@ -124,6 +126,9 @@ data ModelPoint { cell: Cell, rate: F64, stress: F64, entrance: F64, serials: Se
 fn model_point(readings: [ModelReading], cell: Cell) -> ModelPoint? {
   here = readings.filter(r => Cell { melt: r.melt, bore: r.die.bore, speed: r.speed.value } == cell)
 
+  lengths = here.map(r => r.die.length)
+  if 100 * (try lengths.max()) / (try lengths.min()) < 120 { return none }
+
   // The least-squares line is the mean of the lines through each pair, weighted by run squared.
   var weight = 0, slope = 0, intercept = 0
   for a in here {
@@ -135,7 +140,7 @@ fn model_point(readings: [ModelReading], cell: Cell) -> ModelPoint? {
     }
   }
 
-  if weight == 0 or intercept < 0 or slope <= 0 { return none }
+  if intercept < 0 or slope <= 0 { return none }
   ModelPoint {
     cell,
     rate: 30.0 * F64(cell.speed) / F64(cell.bore.pow(3)),
@@ -168,7 +173,7 @@ fn model(readings: [ModelReading]) -> List<(ModelPoint, F64)> {
 test "matches a slow model" (seed: u32, size: u8) {
   var rng = random.new(seed), readings = List<ModelReading>()
   for _ in 0..Int(size) % 80 {
-    die = ModelDie.all[rng.below(6)]
+    die = ModelDie.all[rng.below(ModelDie.all.size)]
     speed = ModelSpeed.all[rng.below(3)]
     pressure = (3 + Int(speed)) * (2 + die.length / die.bore) + rng.below(25)
     readings.push(ModelReading { melt: Melt.all[rng.below(2)], die, speed, pressure })

@@ -6,8 +6,14 @@ const command = "--dies testdata/dies.txt runs"
 const titles = "melt,bore_mm,apparent_rate_per_s,true_rate_per_s,wall_stress_kpa,viscosity_pa_s,entrance_pressure_mpa,power_law_slope,dies\n"
 const curve = "PP,1,30,37.5,100,2666.67,1,0.5,A5 A20\nPP,1,120,150,200,1333.33,2,0.5,A5 A20\n"
 
-fn run_file(serial: Str, readings: Str, bore: Str = "1.0", barrel: Str = "15") -> Text {
-  "melt: PP\nserial: {serial}\nbore_mm: {bore}\nbarrel_mm: {barrel}\n{readings}"
+fn run_file(
+  serial: Str,
+  readings: Str,
+  bore: Str = "1.0",
+  barrel: Str = "15",
+  melt: Str = "PP",
+) -> Text {
+  "melt: {melt}\nserial: {serial}\nbore_mm: {bore}\nbarrel_mm: {barrel}\n{readings}"
 }
 
 // Runs a test's commands on a machine whose two runs give `curve`.
@@ -21,6 +27,18 @@ fn with_two_runs(scene: fn()) {
     ("runs/short.run.bak", short.replace("4 6", "4 7")),
   ]
   scenarios.run(main, autostart: false, files: files, scene)
+}
+
+// Corrects a folder of these runs, and checks all that's printed and reported, and the exit code.
+fn expect_batch(runs: [Text], rows: [Str], reports: [Str]) {
+  scenarios.run(main, autostart: false, () => {
+    for at, run in runs { write_file("runs/{at}.run", run) }
+    expect run_command(command) == CommandResult {
+      exit_code: if reports.is_empty() { 0 } else { 1 },
+      stdout: titles + rows.map(row => "{row}\n").join(""),
+      stderr: reports.map(line => "capillary: {line}\n").join(""),
+    }
+  })
 }
 
 test "two dies give a true flow curve" with scenarios {
@@ -119,6 +137,47 @@ test "a slope isn't taken between two rates that are almost the same" with scena
     expect result.stderr
       == "capillary: PP, 1 mm bore, 69.9/s (dies: A5 A20): point left out: the nearest usable rate is too close to take a slope from\n"
   })
+}
+
+test "twin dies alone give no point" with scenarios {
+  runs = [run_file("T1", "2 5\n8 10\n"), run_file("T2", "2 5.001\n8 10.002\n")]
+  expect_batch(runs, rows: [], reports: [
+    "PP, 1 mm bore, 60/s (dies: T1 T2): point left out: its dies' lengths are too close",
+    "PP, 1 mm bore, 240/s (dies: T1 T2): point left out: its dies' lengths are too close",
+  ])
+}
+
+test "lengths of 25 and 30 mm give a point, and a nanometer less doesn't" with scenarios {
+  expect_batch(
+    [
+      run_file("D25", "2 11\n8 22\n", melt: "PE"),
+      run_file("D30", "2 13\n8 26\n", melt: "PE"),
+      run_file("D25", "2 11\n8 22\n"),
+      run_file("S30", "2 13\n8 26\n"),
+    ],
+    rows: ["PE,1,60,75,100,1333.33,1,0.5,D25 D30", "PE,1,240,300,200,666.667,2,0.5,D25 D30"],
+    reports: [
+      "PP, 1 mm bore, 60/s (dies: D25 S30): point left out: its dies' lengths are too close",
+      "PP, 1 mm bore, 240/s (dies: D25 S30): point left out: its dies' lengths are too close",
+    ],
+  )
+}
+
+test "twins count beside a longer die, and without one they're nobody's neighbor" with scenarios {
+  expect_batch(
+    [
+      run_file("T1", "2 5\n8 10\n32 20\n"),
+      run_file("T2", "2 5.001\n8 10.002\n32 20.1\n"),
+      run_file("A20", "2 9\n8 18\n"),
+    ],
+    rows: [
+      "PP,1,60,75,100.037,1333.83,0.997002,0.5,T1 T2 A20",
+      "PP,1,240,300,200.075,666.916,1.994,0.5,T1 T2 A20",
+    ],
+    reports: [
+      "PP, 1 mm bore, 960/s (dies: T1 T2): point left out: its dies' lengths are too close",
+    ],
+  )
 }
 
 test "it can't start without a table and some runs" with scenarios {

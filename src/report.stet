@@ -76,6 +76,7 @@ pub fn sheet(points: [Corrected]) -> Text {
 fn explain(reason: Reason) -> Text {
   match reason {
     :bagley(:one_length) => "it needs two dies of different lengths"
+    :bagley(:close_lengths) => "its dies' lengths are too close"
     :bagley(:negative_entrance(pascals)) =>
       "negative entrance pressure, {number(pascals / 1e6)} MPa"
     :bagley(:no_wall_stress) => "pressure doesn't rise with the die's length"

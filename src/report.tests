@@ -43,6 +43,8 @@ test "a point that's left out says where it is, and why" {
     == ["{place} pressure doesn't rise with the die's length"]
   expect omissions([sample(10, 5000), sample(20, 9000)])
     == ["{place} there's no other usable rate to take a slope from"]
+  expect omissions([sample(10, 5000), sample(11, 5400)])
+    == ["PP, 1 mm bore, 30/s (dies: 1x10 1x11): point left out: its dies' lengths are too close"]
   expect omissions([sample(10, 5000)])
     == ["PP, 1 mm bore, 30/s (dies: 1x10): point left out: it needs two dies of different lengths"]
 

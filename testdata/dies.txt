@@ -8,6 +8,11 @@ B20       2          20
 INCH      1.5875     25.4
 FINE      1.001      10.0000006
 ROUNDED   1.0009996  20.0000004
+T1        1          10
+T2        1          10.01
+D25       1          25
+D30       1          30
+S30       1          29.999999
 
 # Entries that mustn't be used.
 TWICE     1          10

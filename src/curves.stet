@@ -152,7 +152,7 @@ pub fn of_samples(samples: [Sample]) -> Curves {
     is_whole_step(omission.samples, omission.condition, samples)
   }
 
-  // A slope comes from the nearest steps that have a usable line.
+  // A slope comes from the nearest steps that have a usable line and are far enough away.
   claim are_points_of(result.points, samples)
   claim every each in result.corrected {
     rabinowitsch.is_local_slope(each.slope, each.point, result.points)

@@ -61,20 +61,44 @@ test "rates on either side of a step's edge aren't matched" {
 test "a little noise in the pressures is never much in a slope, however close the rates" (
   seed: u32,
 ) {
-  // The melt's slope is a half, its stresses are off by up to 0.1%, and its rates are within 10%.
+  // The melt's slope is a half, its stresses are off by up to 0.1%, and its rates are within 10%,
+  // 30% or 100%.
+  spread = each(200_000, 600_000, 2_000_000)
   var rng = random.new(seed), samples = List<Sample>()
   for _ in 0..2 + rng.below(6) {
-    speed = MillimetersPerMinute.units(2_000_000 + rng.below(200_000))
+    speed = MillimetersPerMinute.units(2_000_000 + rng.below(spread))
     stress = 1e5 * F64(speed).sqrt() * (0.999 + 0.002 * rng.float())
     pascals = stress.round().to_int() else panic("a stress is finite")
     samples.append([sample(5, 27 * pascals, speed), sample(20, 87 * pascals, speed)])
   }
 
   curves = of_samples(samples)
-  for each in curves.corrected { expect each.slope.is_near(0.5, 0.1) }
+  for each in curves.corrected { expect each.slope.is_near(0.5, 0.015) }
 
-  // Only the ends of the curve can lack a slope.
-  expect curves.omissions.size <= 2
+  // A step only lacks a slope if all the others are close to it.
+  for each in curves.omissions {
+    expect samples.all(other => (other.step - each.condition.step).abs() < 8)
+  }
+}
+
+test "with 1% noise on two sweeps that are 3% apart, no viscosity is 10% off" (seed: u32) {
+  var rng = random.new(seed), samples = List<Sample>()
+  speeds: [Speed] = [2, 2.06, 8, 8.24, 32, 32.96]
+  for speed in speeds {
+    // The melt's stress is 10,000 times the square root of its true rate.
+    stress = 1e4 * (1.25 * 30.0 * F64(speed)).sqrt()
+    for length in [5, 20] {
+      pressure = stress * F64(4 * length + 10) * (0.99 + 0.02 * rng.float())
+      pascals = pressure.round().to_int() else panic("a pressure is finite")
+      samples.push(sample(Millimeters(length), pascals, speed))
+    }
+  }
+
+  curves = of_samples(samples)
+  expect curves.corrected.size == speeds.size
+  for each in curves.corrected {
+    expect (each.viscosity() * each.true_rate().sqrt()).is_near(1e4, 1e3)
+  }
 }
 
 test "readings from two barrels are matched by their rates, and not by their speeds" {
@@ -91,8 +115,7 @@ test "readings from two barrels are matched by their rates, and not by their spe
   expect curves.omissions.map(each => each.samples) == [[sample(20, 6000, speed: 4, barrel: 10)]]
 }
 
-// What follows is a slow model, written from the spec. It has no grid, since the speeds are
-// further apart than a step.
+// What follows is a slow model, written from the spec. No two of its speeds share a step.
 table ModelDie | bore: Int | length: Int {
   short        | 1         | 5
   twin         | 1         | 5
@@ -111,15 +134,19 @@ table ModelBarrel | diameter: Diameter | speedup: Speed {
   wide            | 30                 | 0.25
 }
 
-// These are for the usual barrel.
-table ModelSpeed | value: Int {
+// These are for the usual barrel. The first and third are 7 steps apart in one bore, and 8 in the
+// other.
+table ModelSpeed | value: Speed {
   slow           | 1
+  slow_again     | 1.03
+  less_slow      | 1.18
   middling       | 8
+  middling_again | 8.24
   fast           | 64
 }
 
 type Melt = pe | pp
-data Cell { melt: Melt, bore: Int, speed: Int }
+data Cell { melt: Melt, bore: Int, speed: Speed }
 data ModelReading { melt: Melt, die: ModelDie, speed: ModelSpeed, pressure: Int }
 data ModelPoint { cell: Cell, rate: F64, stress: F64, entrance: F64, serials: Set<Text> }
 
@@ -150,6 +177,8 @@ fn model_point(readings: [ModelReading], cell: Cell) -> ModelPoint? {
   }
 }
 
+fn model_step(point: ModelPoint) -> F64 { (100.0 * point.rate.log10()).round() }
+
 // Returns each point that can be corrected, with its true rate.
 fn model(readings: [ModelReading]) -> List<(ModelPoint, F64)> {
   var corrected = List<(ModelPoint, F64)>()
@@ -157,8 +186,10 @@ fn model(readings: [ModelReading]) -> List<(ModelPoint, F64)> {
     for bore in [1, 2] {
       curve =
         ModelSpeed.all.filter_map(s => model_point(readings, Cell { melt, bore, speed: s.value }))
-      for i, point in curve {
-        (low, high) = (curve[max(i - 1, 0)], curve[min(i + 1, curve.size - 1)])
+      for point in curve {
+        far = curve.filter(other => (model_step(other) - model_step(point)).abs() >= 8.0)
+        low = far.last_where(other => other.rate < point.rate) else point
+        high = far.first_where(other => other.rate > point.rate) else point
         if high.stress <= low.stress { continue }
         n = (high.stress.log2() - low.stress.log2()) / (high.rate.log2() - low.rate.log2())
         corrected.push((point, point.rate * (0.75 + 0.25 / n)))
@@ -172,9 +203,9 @@ fn model(readings: [ModelReading]) -> List<(ModelPoint, F64)> {
 // Pressures are a plausible curve plus noise that's large enough to spoil some points.
 test "matches a slow model" (seed: u32, size: u8) {
   var rng = random.new(seed), readings = List<ModelReading>()
-  for _ in 0..Int(size) % 80 {
+  for _ in 0..Int(size) % 160 {
     die = ModelDie.all[rng.below(ModelDie.all.size)]
-    speed = ModelSpeed.all[rng.below(3)]
+    speed = ModelSpeed.all[rng.below(ModelSpeed.all.size)]
     pressure = (3 + Int(speed)) * (2 + die.length / die.bore) + rng.below(25)
     readings.push(ModelReading { melt: Melt.all[rng.below(2)], die, speed, pressure })
   }
@@ -184,7 +215,7 @@ test "matches a slow model" (seed: u32, size: u8) {
     sample(
       Millimeters(r.die.length),
       r.pressure,
-      barrel.speedup * r.speed.value,
+      barrel.speedup.mul(r.speed.value, :half_even) else panic("a speed is small"),
       Millimeters(r.die.bore),
       r.melt.name,
       r.die.name,

@@ -130,12 +130,11 @@ test "a slope isn't taken between two rates that are almost the same" with scena
     write_file("edge/d.run", run_file("A20", "5.76 13.85\n24.67 28.46\n", barrel: "9.55"))
     result = run_command("--dies testdata/dies.txt edge")
     expect result.stdout.lines()[1..] == [
-      "PP,1,70.0435,87.5709,154.167,1760.48,1.51667,0.499765,A5 A20",
+      "PP,1,69.9,87.3914,152.667,1746.93,1.52667,0.499765,A5 A20",
+      "PP,1,70.0435,87.9978,154.167,1751.94,1.51667,0.493748,A5 A20",
       "PP,1,299.998,376.896,316.167,838.869,3.16667,0.493748,A5 A20",
     ]
-    expect result.exit_code == 1
-    expect result.stderr
-      == "capillary: PP, 1 mm bore, 69.9/s (dies: A5 A20): point left out: the nearest usable rate is too close to take a slope from\n"
+    expect result.exit_code == 0 and result.stderr == ""
   })
 }
 
@@ -176,6 +175,56 @@ test "twins count beside a longer die, and without one they're nobody's neighbor
     ],
     reports: [
       "PP, 1 mm bore, 960/s (dies: T1 T2): point left out: its dies' lengths are too close",
+    ],
+  )
+}
+
+test "two sweeps that are 3% apart each get their slopes from further away" with scenarios {
+  expect_batch(
+    [
+      run_file("A5", "2 3\n2.06 3.02\n8 6\n8.24 6.15\n"),
+      run_file("A20", "2 9\n2.06 9.03\n8 18\n8.24 18.6\n"),
+    ],
+    rows: [
+      "PP,1,60,75,100,1333.33,1,0.5,A5 A20",
+      "PP,1,61.8,76.664,100.167,1306.57,1.01667,0.509666,A5 A20",
+      "PP,1,240,297.724,200,671.763,2,0.509666,A5 A20",
+      "PP,1,247.2,303.035,207.5,684.74,2,0.525354,A5 A20",
+    ],
+    reports: [],
+  )
+}
+
+test "rates that are 8 steps apart give a slope, and 7 don't" with scenarios {
+  reason = "the nearest usable rate is too close to take a slope from"
+  expect_batch(
+    [
+      run_file("A5", "2 3\n2.39 3.3\n", melt: "PE"),
+      run_file("A20", "2 9\n2.39 9.9\n", melt: "PE"),
+      run_file("A5", "2 3\n2.38 3.3\n"),
+      run_file("A20", "2 9\n2.38 9.9\n"),
+    ],
+    rows: [
+      "PE,1,60,73.0368,100,1369.17,1,0.535011,A5 A20",
+      "PE,1,71.7,87.279,110,1260.33,1.1,0.535011,A5 A20",
+    ],
+    reports: [
+      "PP, 1 mm bore, 60/s (dies: A5 A20): point left out: {reason}",
+      "PP, 1 mm bore, 71.4/s (dies: A5 A20): point left out: {reason}",
+    ],
+  )
+}
+
+test "a neighbor is found past a close step and one with no usable line" with scenarios {
+  expect_batch(
+    [run_file("A5", "2 3\n2.2 3.2\n4 2\n8 6\n"), run_file("A20", "2 9\n2.2 9.5\n4 12\n8 18\n")],
+    rows: [
+      "PP,1,60,75,100,1333.33,1,0.5,A5 A20",
+      "PP,1,66,82.5581,105,1271.83,1.1,0.499121,A5 A20",
+      "PP,1,240,300.211,200,666.197,2,0.499121,A5 A20",
+    ],
+    reports: [
+      "PP, 1 mm bore, 120/s (dies: A5 A20): point left out: negative entrance pressure, -1.33333 MPa",
     ],
   )
 }

@@ -3,7 +3,9 @@
 //     true wall rate = apparent rate * (3 n + 1) / (4 n)
 
 import ./bagley { Point }
-import ./samples
+
+// Over fewer steps of the grid, a slope would be mostly noise.
+const min_steps_apart = 8
 
 pub type Corrected { pub readonly point: Point, pub readonly slope: F64 }
   claim @slope > 0.0 and @slope.is_finite()
@@ -27,18 +29,19 @@ spec fn share_curve(a: Point, b: Point) -> Bool {
   a.condition.melt == b.condition.melt and a.condition.bore == b.condition.bore
 }
 
-// Whether `low` and `high` are the nearest points below and above `point`, among those of its melt
-// and bore. If one of them is on the point's own step, there's no point on that side.
+// Whether `low` and `high` are the nearest points that are at least 8 steps below and above
+// `point`, among those of its melt and bore. If one of them is on the point's own step, that side
+// has none.
 spec fn are_neighbors(low: Point, high: Point, point: Point, points: [Point]) -> Bool {
   (from, step, to) = (low.condition.step, point.condition.step, high.condition.step)
   share_curve(low, point)
     and share_curve(high, point)
-    and from <= step <= to
-    and from < to
+    and (from == step or from <= step - 8)
+    and (to == step or to >= step + 8)
     and every other in points {
       if share_curve(other, point) {
-        (other.condition.step >= step or other.condition.step <= from < step)
-          and (other.condition.step <= step or step < to <= other.condition.step)
+        (other.condition.step > step - 8 or other.condition.step <= from < step)
+          and (other.condition.step < step + 8 or step < to <= other.condition.step)
       }
     }
 }
@@ -47,32 +50,29 @@ spec fn log_slope(low: Point, high: Point) -> F64 {
   (high.wall_stress / low.wall_stress).ln() / (high.apparent_rate / low.apparent_rate).ln()
 }
 
-// Whether the rates differ by a whole step of the grid, and not just by the edge between two steps.
-spec fn are_a_step_apart(low: Point, high: Point) -> Bool {
-  100.0 * (high.apparent_rate / low.apparent_rate).log10() >= 1.0
-}
-
-// Whether `slope` is that between the point's neighbors, and their rates can be told apart.
+// Whether `slope` is that between the point's neighbors, and they're at least 8 steps apart.
 pub spec fn is_local_slope(slope: F64, point: Point, points: [Point]) -> Bool {
   any low in points {
     any high in points {
       are_neighbors(low, high, point, points)
-        and are_a_step_apart(low, high)
+        and high.condition.step - low.condition.step >= 8
         and identical(slope, log_slope(low, high))
     }
+  }
+}
+
+spec fn is_alone(point: Point, points: [Point]) -> Bool {
+  every other in points {
+    if share_curve(other, point) { other.condition.step == point.condition.step }
   }
 }
 
 // Whether this point really has this problem.
 pub spec fn is_problem_of(problem: Problem, point: Point, points: [Point]) -> Bool {
   match problem {
-    :lone_point => every other in points {
-      if share_curve(other, point) { other.condition.step == point.condition.step }
-    }
-    :too_close => any low in points {
-      any high in points {
-        are_neighbors(low, high, point, points) and not are_a_step_apart(low, high)
-      }
+    :lone_point => is_alone(point, points)
+    :too_close => not is_alone(point, points) and every other in points {
+      if share_curve(other, point) { -8 < other.condition.step - point.condition.step < 8 }
     }
     :no_rise => any slope: F64 {
       is_local_slope(slope, point, points) and not (slope > 0.0 and slope.is_finite())
@@ -84,13 +84,41 @@ fn is_same_curve(a: Point, b: Point) -> Bool {
   a.condition.melt == b.condition.melt and a.condition.bore == b.condition.bore
 }
 
+fn are_far_apart(low: Point, high: Point) -> Bool {
+  high.condition.step - low.condition.step >= min_steps_apart
+}
+
+// These two return the position of a point's neighbor, or its own if that side has none.
+fn neighbor_below(points: [Point], at: Size) -> Size {
+  for other in reverse 0..at {
+    if not is_same_curve(points[other], points[at]) { break }
+    if are_far_apart(points[other], points[at]) { return other }
+  }
+
+  at
+}
+
+fn neighbor_above(points: [Point], at: Size) -> Size {
+  for other in at + 1..points.size {
+    if not is_same_curve(points[other], points[at]) { break }
+    if are_far_apart(points[at], points[other]) { return other }
+  }
+
+  at
+}
+
+fn has_other_step(points: [Point], at: Size) -> Bool {
+  (at > 0 and is_same_curve(points[at - 1], points[at]))
+    or (at + 1 < points.size and is_same_curve(points[at + 1], points[at]))
+}
+
 // The slope of log stress against log apparent rate.
 fn slope_between(low: Point, high: Point) -> F64 {
   (high.wall_stress / low.wall_stress).ln() / (high.apparent_rate / low.apparent_rate).ln()
 }
 
-// Corrects one of `points`, which are sorted by their conditions. Its slope is that between the
-// points on either side of it. At the end of a curve, it stands in for the side that's missing.
+// Corrects one of `points`, which are sorted by their conditions. Its slope is that between its
+// neighbors. If one side has none, the point stands in for it.
 pub fn correct(points: [Point], at: Size) -> Corrected {
   require at < points.size
   proved require is_in_order(points)
@@ -99,16 +127,12 @@ pub fn correct(points: [Point], at: Size) -> Corrected {
   claim if fails problem { is_problem_of(problem, points[at], points) }
 
   point = points[at]
-  low = if at > 0 and is_same_curve(points[at - 1], point) { at - 1 } else { at }
-  high = if at + 1 < points.size and is_same_curve(points[at + 1], point) { at + 1 } else { at }
-  if low == high { fail Problem.lone_point }
+  (low, high) = (neighbor_below(points, at), neighbor_above(points, at))
+  if low == high {
+    fail if has_other_step(points, at) { Problem.too_close } else { Problem.lone_point }
+  }
 
   prove are_neighbors(points[low], points[high], point, points)
-
-  // Rates on either side of a step's edge may be almost equal, and their slope would be all noise.
-  span = samples.steps_between(points[low].apparent_rate, points[high].apparent_rate)
-  if not (span >= 1.0) { fail Problem.too_close }
-
   slope = slope_between(points[low], points[high])
   prove is_local_slope(slope, point, points)
   if not (slope > 0.0 and slope.is_finite()) { fail Problem.no_rise }

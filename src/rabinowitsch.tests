@@ -35,10 +35,43 @@ test "a point of another melt or bore isn't a neighbor" {
   expect correct([point(1, 300), point(32, 600, bore: 2)], each(0, 1)) fails :lone_point
 }
 
-test "a slope takes rates that are a whole step apart" {
-  // A step is 2.329%, and each pair is on neighboring steps.
-  expect correct([point(1, 10_000), point(1.0232, 10_232)], each(0, 1)) fails :too_close
-  expect correct([point(1, 10_000), point(1.0233, 10_233)], each(0, 1)).slope.is_near(1.0, 1e-9)
+test "a slope takes steps that are 8 apart, whatever the ratio of their rates" {
+  // Steps 148 and 155, at rates 20% apart.
+  expect correct([point(0.996, 9960), point(1.196, 11_960)], each(0, 1)) fails :too_close
+
+  // Steps 148 and 156, at rates 18% apart.
+  curve = [point(1.018, 10_180), point(1.197, 11_970)]
+  expect correct(curve, each(0, 1)).slope.is_near(1.0, 1e-9)
+}
+
+test "rates on neighboring steps are too close for a slope" {
+  expect correct(
+    [point(1, 10_000), point(each(1.0232, 1.0233), 10_233)],
+    each(0, 1),
+  ) fails :too_close
+}
+
+test "closer steps are passed over, on both sides" {
+  curve = [
+    point(1, 100),
+    point(3.8, 900),
+    point(3.9, 50),
+    point(4, 300),
+    point(4.1, 70),
+    point(16, 400),
+  ]
+  expect correct(curve, each(1..5)).slope.is_near(0.5, 1e-12)
+}
+
+test "a point can be too close to both ends of a curve that are far enough from each other" {
+  curve = [point(1, 100), point(1.1, 110), point(1.3, 130)]
+  expect correct(curve, 1) fails :too_close
+  expect correct(curve, each(0, 2)).slope.is_near(1.0, 1e-9)
+}
+
+test "passing over close steps doesn't reach another curve" {
+  points = [point(1, 100, melt: "PE"), point(4, 200), point(4.2, 205), point(16, 400, melt: "PS")]
+  expect correct(points, each(1, 2)) fails :too_close
 }
 
 test "stress has to rise with rate" {

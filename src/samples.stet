@@ -63,9 +63,6 @@ fn nearest_step(rate: F64) -> Int {
   (steps_per_decade * rate.log10()).round().to_int() else panic("a rate is positive and finite")
 }
 
-// How far apart two rates are, in steps of the grid.
-pub fn steps_between(low: F64, high: F64) -> F64 { steps_per_decade * (high / low).log10() }
-
 pub fn Sample.apparent_rate(self) -> F64 {
   // It's 8 v barrel^2 / bore^3, for the run's own barrel and the calibrated bore.
   spec per_second = F64(@reading.speed) / 60.0

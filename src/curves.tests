@@ -192,6 +192,7 @@ fn model(readings: [ModelReading]) -> List<(ModelPoint, F64)> {
         high = far.first_where(other => other.rate > point.rate) else point
         if high.stress <= low.stress { continue }
         n = (high.stress.log2() - low.stress.log2()) / (high.rate.log2() - low.rate.log2())
+        if n < 0.05 { continue }
         corrected.push((point, point.rate * (0.75 + 0.25 / n)))
       }
     }

@@ -229,6 +229,44 @@ test "a neighbor is found past a close step and one with no usable line" with sc
   )
 }
 
+test "a point on a plateau is left out, and is still its neighbors' neighbor" with scenarios {
+  expect_batch(
+    [
+      run_file("A5", "2 3\n8 6\n16 6.001\n32 6.002\n128 9\n"),
+      run_file("A20", "2 9\n8 18\n16 18.003\n32 18.006\n128 27\n"),
+    ],
+    rows: [
+      "PP,1,60,75,100,1333.33,1,0.5,A5 A20",
+      "PP,1,240,359.957,200,555.622,2,0.333413,A5 A20",
+      "PP,1,960,1951.35,200.067,102.527,2.00067,0.194907,A5 A20",
+      "PP,1,3840,6164.96,300,48.6621,3,0.292241,A5 A20",
+    ],
+    reports: [
+      "PP, 1 mm bore, 480/s (dies: A5 A20): point left out: the curve is too flat to correct, slope 0.000240409",
+    ],
+  )
+}
+
+test "a slope of 0.051 is printed, and one of 0.049 isn't" with scenarios {
+  reason = "the curve is too flat to correct, slope 0.049218"
+  expect_batch(
+    [
+      run_file("A5", "2 3\n20 3.375\n", melt: "PE"),
+      run_file("A20", "2 9\n20 10.125\n", melt: "PE"),
+      run_file("A5", "2 3\n20 3.36\n"),
+      run_file("A20", "2 9\n20 10.08\n"),
+    ],
+    rows: [
+      "PE,1,60,338.241,100,295.647,1,0.0511525,A5 A20",
+      "PE,1,600,3382.41,112.5,33.2603,1.125,0.0511525,A5 A20",
+    ],
+    reports: [
+      "PP, 1 mm bore, 60/s (dies: A5 A20): point left out: {reason}",
+      "PP, 1 mm bore, 600/s (dies: A5 A20): point left out: {reason}",
+    ],
+  )
+}
+
 test "it can't start without a table and some runs" with scenarios {
   with_two_runs(() => {
     write_file("empty/notes.txt", "")

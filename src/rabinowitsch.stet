@@ -7,10 +7,13 @@ import ./bagley { Point }
 // Over fewer steps of the grid, a slope would be mostly noise.
 const min_steps_apart = 8
 
-pub type Corrected { pub readonly point: Point, pub readonly slope: F64 }
-  claim @slope > 0.0 and @slope.is_finite()
+// On a flatter curve, such as a stick-slip plateau, the correction grows without limit.
+const min_slope = 0.05
 
-pub type Problem = lone_point | too_close | no_rise
+pub type Corrected { pub readonly point: Point, pub readonly slope: F64 }
+  claim @slope >= 0.05 and @slope.is_finite()
+
+pub type Problem = lone_point | too_close | no_rise | too_flat(slope: F64)
 
 pub fn Corrected.true_rate(self) -> F64 {
   @point.apparent_rate * (3.0 * @slope + 1.0) / (4.0 * @slope)
@@ -77,6 +80,7 @@ pub spec fn is_problem_of(problem: Problem, point: Point, points: [Point]) -> Bo
     :no_rise => any slope: F64 {
       is_local_slope(slope, point, points) and not (slope > 0.0 and slope.is_finite())
     }
+    :too_flat(slope) => is_local_slope(slope, point, points) and 0.0 < slope < 0.05
   }
 }
 
@@ -136,5 +140,6 @@ pub fn correct(points: [Point], at: Size) -> Corrected {
   slope = slope_between(points[low], points[high])
   prove is_local_slope(slope, point, points)
   if not (slope > 0.0 and slope.is_finite()) { fail Problem.no_rise }
+  if slope < min_slope { fail Problem.too_flat(slope) }
   Corrected { point, slope }
 }

@@ -77,3 +77,21 @@ test "passing over close steps doesn't reach another curve" {
 test "stress has to rise with rate" {
   expect correct([point(1, 300), point(4, each(300, 299))], each(0, 1)) fails :no_rise
 }
+
+test "a slope has to be at least 0.05" {
+  // Ten to the power of 0.05 is 1.12201845.
+  expect correct([point(1, 10_000_000), point(10, 11_220_185)], each(0, 1)).slope
+    .is_near(0.05, 1e-7)
+  flat = [point(1, 10_000_000), point(10, each(11_220_184, 10_000_001))]
+  expect correct(flat, each(0, 1)) fails :too_flat(_)
+}
+
+test "the correction never multiplies a rate by more than 5.75" (rise: u16) {
+  corrected = correct([point(1, 1000), point(each(1.25, 10, 1000), 1000 + Int(rise))], 0) catch _ {
+    // Even over three decades, that's a slope above 0.05.
+    expect rise < 500
+    return
+  }
+
+  expect corrected.true_rate() <= 5.75 * corrected.point.apparent_rate
+}

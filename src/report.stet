@@ -50,6 +50,7 @@ fn row(corrected: Corrected) -> List<Text> {
   spec point = corrected.point
   claim shows(result, :entrance_pressure_mpa, number(point.entrance_pressure / 1e6))
   claim shows(result, :wall_stress_kpa, number(point.wall_stress / 1e3))
+  claim shows(result, :power_law_slope, number(corrected.slope))
   claim shows(result, :dies, serials(point.dies))
 
   Column.all.map(column => printf.replace_control_chars(cell(corrected, column)))
@@ -83,12 +84,17 @@ fn explain(reason: Reason) -> Text {
     :rabinowitsch(:lone_point) => "there's no other usable rate to take a slope from"
     :rabinowitsch(:too_close) => "the nearest usable rate is too close to take a slope from"
     :rabinowitsch(:no_rise) => "wall stress doesn't rise with the shear rate"
+    :rabinowitsch(:too_flat(slope)) => "the curve is too flat to correct, slope {number(slope)}"
   }
 }
 
 pub fn omission(omission: Omission) -> Text {
   claim if omission.reason is :bagley(:negative_entrance(pascals)) {
     result.ends_with("negative entrance pressure, {number(pascals / 1e6)} MPa")
+  }
+
+  claim if omission.reason is :rabinowitsch(:too_flat(slope)) {
+    result.ends_with("the curve is too flat to correct, slope {number(slope)}")
   }
 
   condition = omission.condition

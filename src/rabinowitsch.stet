@@ -32,21 +32,24 @@ spec fn share_curve(a: Point, b: Point) -> Bool {
   a.condition.melt == b.condition.melt and a.condition.bore == b.condition.bore
 }
 
-// Whether `low` and `high` are the nearest points that are at least 8 steps below and above
-// `point`, among those of its melt and bore. If one of them is on the point's own step, that side
-// has none.
-spec fn are_neighbors(low: Point, high: Point, point: Point, points: [Point]) -> Bool {
-  (from, step, to) = (low.condition.step, point.condition.step, high.condition.step)
-  share_curve(low, point)
-    and share_curve(high, point)
-    and (from == step or from <= step - 8)
-    and (to == step or to >= step + 8)
-    and every other in points {
-      if share_curve(other, point) {
-        (other.condition.step > step - 8 or other.condition.step <= from < step)
-          and (other.condition.step < step + 8 or step < to <= other.condition.step)
-      }
+// Whether `low` is the nearest point that's at least 8 steps below `point`, among those of its melt
+// and bore. If it's on the point's own step, there's no such point.
+spec fn is_neighbor_below(low: Point, point: Point, points: [Point]) -> Bool {
+  (from, step) = (low.condition.step, point.condition.step)
+  share_curve(low, point) and (from == step or from <= step - 8) and every other in points {
+    if share_curve(other, point) and other.condition.step <= step - 8 {
+      other.condition.step <= from < step
     }
+  }
+}
+
+spec fn is_neighbor_above(high: Point, point: Point, points: [Point]) -> Bool {
+  (step, to) = (point.condition.step, high.condition.step)
+  share_curve(high, point) and (to == step or to >= step + 8) and every other in points {
+    if share_curve(other, point) and other.condition.step >= step + 8 {
+      step < to <= other.condition.step
+    }
+  }
 }
 
 spec fn log_slope(low: Point, high: Point) -> F64 {
@@ -57,7 +60,8 @@ spec fn log_slope(low: Point, high: Point) -> F64 {
 pub spec fn is_local_slope(slope: F64, point: Point, points: [Point]) -> Bool {
   any low in points {
     any high in points {
-      are_neighbors(low, high, point, points)
+      is_neighbor_below(low, point, points)
+        and is_neighbor_above(high, point, points)
         and high.condition.step - low.condition.step >= 8
         and identical(slope, log_slope(low, high))
     }
@@ -94,6 +98,10 @@ fn are_far_apart(low: Point, high: Point) -> Bool {
 
 // These two return the position of a point's neighbor, or its own if that side has none.
 fn neighbor_below(points: [Point], at: Size) -> Size {
+  require at < points.size
+  proved require is_in_order(points)
+  claim result <= at and is_neighbor_below(points[result], points[at], points)
+
   for other in reverse 0..at {
     if not is_same_curve(points[other], points[at]) { break }
     if are_far_apart(points[other], points[at]) { return other }
@@ -103,6 +111,10 @@ fn neighbor_below(points: [Point], at: Size) -> Size {
 }
 
 fn neighbor_above(points: [Point], at: Size) -> Size {
+  require at < points.size
+  proved require is_in_order(points)
+  claim at <= result < points.size and is_neighbor_above(points[result], points[at], points)
+
   for other in at + 1..points.size {
     if not is_same_curve(points[other], points[at]) { break }
     if are_far_apart(points[at], points[other]) { return other }
@@ -112,6 +124,10 @@ fn neighbor_above(points: [Point], at: Size) -> Size {
 }
 
 fn has_other_step(points: [Point], at: Size) -> Bool {
+  require at < points.size
+  proved require is_in_order(points)
+  claim result == not is_alone(points[at], points)
+
   (at > 0 and is_same_curve(points[at - 1], points[at]))
     or (at + 1 < points.size and is_same_curve(points[at + 1], points[at]))
 }
@@ -136,7 +152,6 @@ pub fn correct(points: [Point], at: Size) -> Corrected {
     fail if has_other_step(points, at) { Problem.too_close } else { Problem.lone_point }
   }
 
-  prove are_neighbors(points[low], points[high], point, points)
   slope = slope_between(points[low], points[high])
   prove is_local_slope(slope, point, points)
   if not (slope > 0.0 and slope.is_finite()) { fail Problem.no_rise }

@@ -33,6 +33,18 @@ A run is a UTF-8 file whose name ends in `.run`. It has these four header lines,
     10        4.32
     50        9.26
 
+## Limits
+A point that would be mostly noise is left out and reported:
+- **Lengths.** The longest die with a reading at a step has to be at least 1.2 times as long as the shortest.
+- **Rates.** A point takes its slope from the nearest usable steps that are at least 8 steps of the grid (about 20%) from its own. It needs one on at least one side.
+- **Slope.** A slope has to be at least 0.05, so a stick-slip plateau isn't corrected.
+
+When you set up a batch, keep in mind that:
+- Bores have to agree exactly, so the die table should hold nominal bores.
+- The grid has 100 steps to a decade, and pressures aren't shifted within a step. Rates that differ within one can skew the entrance pressure, so run every die at the same rates.
+- A file needn't end with a line ending, so one that's cut short inside its last number can't be told from a whole one.
+- A point with a negative entrance pressure is reported and not printed.
+
 ## How sure it is
 The proofs are about a batch that finishes. They don't rule out a panic, or running out of memory.
 
@@ -44,17 +56,18 @@ The proofs are about a batch that finishes. They don't rule out a panic, or runn
 
 **Proved, of each corrected point:**
 - It's built from all the accepted readings of one melt, bore and step, and from no others.
-- Those come from at least two dies with different serials and lengths. Each has the point's bore, which is positive, and is longer than that bore. The point's list of dies has all of those that it used, and no others.
+- Those come from at least two dies with different serials, and the longest is at least 1.2 times as long as the shortest. Each has the point's bore, which is positive, and is longer than that bore. The point's list of dies has all of those that it used, and no others.
 - Its entrance pressure and wall stress are those of the exact least-squares line through those readings, whose intercept isn't negative. The last division, which gives a float, is left to Stet's library and only tested.
-- Its slope is that of log stress against log rate, between the nearest steps on either side that have its melt and bore and a usable line. At the end of a curve, the point stands in for the missing side. The two rates are at least a step (2.3%) apart.
+- Its slope is that of log stress against log rate, between the nearest steps on either side that have its melt and bore and a usable line, and are at least 8 steps from its own. If one side has none, the point stands in for it. The two steps are at least 8 apart, and the slope, which is worked out in floats, is at least 0.05.
 
 **Proved, of what's left out:**
 - Every reading of an accepted run is in exactly one corrected point or omission. Identical readings each count.
 - A step is only left out for a reason that's true of it.
-- A step whose line has a negative entrance pressure is always left out for that reason, and its report gives the value.
+- A step whose line has a negative entrance pressure is always left out for that reason, and its report gives the value. A step whose dies' lengths are too close has no line.
+- The report on a point that's too flat gives its slope.
 
 **Proved, of the output:**
-- The CSV writer gets one row for each corrected point, with that point's entrance pressure, wall stress and dies in their columns. What it returns is what's printed.
+- The CSV writer gets one row for each corrected point, with that point's entrance pressure, wall stress, slope and dies in their columns. What it returns is what's printed.
 - The reason for each refused run, and the report on each omission, is passed to the function that logs a line. The batch counts as complete exactly when nothing was left out and the output was written.
 
 **Checked as it runs:** each die that the library returns has a positive bore and is longer than its bore, which the proof about a point's dies rests on. A point's entrance pressure is also checked not to be negative once it's a float.

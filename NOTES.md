@@ -12,18 +12,22 @@ None.
 6. A crash of the die-table library costs only the run that was being looked up. The rest of the batch is still corrected.
 7. No reading vanishes: it's part of a printed point, or I'm told a true reason why not.
 8. Every printed slope is at least 0.05, and is taken between steps that are at least 8 apart.
+9. With a tolerance, no printed point uses a reading that misses its line by more than the tolerance.
+10. A reading is only left out on its own if it's its step's sole suspect, and then nothing of it reaches any point.
 
 ## Other rules
 - Runs from different barrels are combined, by their apparent rates and not their piston speeds.
 - A step whose dies' lengths are too close has no line, and so no entrance pressure, negative or not. A step with only one length has a reason of its own. Where the lengths are far enough apart, every die counts and is named, twins included.
-- The Bagley line is the least-squares line through all of a step's readings, so repeated readings each count, and so does a second copy of a run's file. A point's apparent rate is their geometric mean.
-- A step has a usable line if its dies' lengths are far enough apart, its entrance pressure isn't negative, and pressure rises with length. Any other step is left out and reported, and is nobody's neighbor.
+- The Bagley line is the least-squares line through all of a step's readings, except one that was left out on its own, so repeated readings each count, and so does a second copy of a run's file. A point's apparent rate is their geometric mean.
+- With a tolerance, a step whose lengths are far enough apart is checked for fit before its entrance pressure or wall stress is judged. Misses are compared exactly, before they're rounded to six digits, and a miss of just the tolerance fits.
+- In a step that doesn't fit, a reading is a suspect if the others have two different lengths, however close, and fit their own line. A sole suspect that misses that line by more than the tolerance is left out, and every rule then applies to the others alone. Any other step that doesn't fit is left out whole, and has no entrance pressure, negative or not.
+- A step has a usable line if its dies' lengths are far enough apart, its readings fit (if there's a tolerance), its entrance pressure isn't negative, and pressure rises with length. Any other step is left out and reported, and is nobody's neighbor.
 - A point's neighbor on each side is the nearest step of its melt and bore that has a usable line and is at least 8 steps from its own. That counts whole steps of the grid, and not the ratio of the mean rates. Closer steps are passed over, and each gets its own slope by the same rule. A point that's left out for its own slope still counts as a neighbor.
 - The local slope is that of log wall stress against log apparent rate, between the point's two neighbors. If one side has none, the point stands in for it. So a point is printed even if the stress falls on one side of it, so long as it rises enough between its neighbors.
 - A point with no neighbor on either side is left out and reported: as too close to take a slope from if its curve has another usable step, and else as having no other usable rate.
 - A point whose slope is above zero and below 0.05 is reported as too flat, with that slope. The slope is compared before it's rounded to six digits. One whose slope is zero or less is reported because its stress doesn't rise.
 - Any mistake in a run's file leaves out the whole run. That includes an unknown header line, and a number that isn't above zero.
-- Numbers are rounded to six decimal places as they're read, so lengths to a nanometer and pressures to a pascal. Results have six significant digits.
+- Numbers are rounded to six decimal places as they're read, so lengths to a nanometer and pressures to a pascal. The tolerance is too, and it's the rounded value that has to be above 0 and below 100. Results have six significant digits, and so do the speed and the pressure in a report on a reading.
 - In a run and in the die table, a line ends in LF, CR LF or CR alone.
 - In a run, a comment takes a whole line, so a melt's name may have a `#`. In the die table, `#` starts a comment anywhere.
 - `.run` may be in any case. Other files are ignored, and subfolders aren't searched. A run that's a link to somewhere outside the folder is left out and reported. A folder with no runs is an error.
@@ -32,3 +36,4 @@ None.
 - The die table has to be an ordinary file and not a pipe, since it's read again after a crash.
 - A die keeps its first calibration for the whole batch, even if the table is edited and then reloaded after a crash. If the table can't be reloaded, runs on dies that haven't been looked up yet are left out and reported.
 - Rows are sorted by melt, bore and rate, and a point's dies by length. A melt or serial that a spreadsheet would run as a formula gets a `'` before it.
+- Reports on runs come first, then those on single readings, and then those on points. The last two are each sorted like the rows.

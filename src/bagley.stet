@@ -7,6 +7,7 @@ part proofs/bagley
 import big { Integer }
 import ./die_table { Die }
 import ./samples { Condition, Sample }
+import ./tolerances { Tolerance }
 
 const zero = Integer.from_int(0)
 
@@ -33,7 +34,7 @@ pub type Point {
   claim any short in @dies {
     any long in @dies { 10 * long.length.units >= 12 * short.length.units }
   }
-  claim has_usable_line(@samples)
+  claim has_usable_line(@samples, none)
   // Its values are those of the line through all of its samples.
   claim is_quotient(@entrance_pressure, entrance_numerator(@samples), denominator(@samples))
   claim is_quotient(
@@ -43,7 +44,12 @@ pub type Point {
   )
   claim not @samples.is_empty() and identical(@apparent_rate, mean_rate(@samples))
 
-pub type Problem = one_length | close_lengths | negative_entrance(pascals: F64) | no_wall_stress
+pub type Problem =
+  | one_length
+  | close_lengths
+  | scattered(worst_miss: F64)
+  | negative_entrance(pascals: F64)
+  | no_wall_stress
 
 spec fn are_dies_of(dies: [Die], samples: [Sample]) -> Bool {
   (every sample in samples { dies.has(sample.setup.die) }) and every die in dies {
@@ -66,23 +72,34 @@ spec fn has_line(samples: [Sample]) -> Bool {
   }
 }
 
-pub spec fn has_usable_line(samples: [Sample]) -> Bool {
-  has_line(samples) and entrance_numerator(samples) >= 0 and slope_numerator(samples) > 0
+// A line is only judged by its entrance pressure and its slope if its samples lie on it.
+spec fn has_fitting_line(samples: [Sample], tolerance: Tolerance?) -> Bool {
+  has_line(samples) and if tolerance is some(limit) { fits(samples, limit) } else { true }
 }
 
-pub spec fn has_negative_entrance(samples: [Sample]) -> Bool {
-  has_line(samples) and entrance_numerator(samples) < 0
+pub spec fn has_usable_line(samples: [Sample], tolerance: Tolerance?) -> Bool {
+  has_fitting_line(samples, tolerance)
+    and entrance_numerator(samples) >= 0
+    and slope_numerator(samples) > 0
+}
+
+pub spec fn has_negative_entrance(samples: [Sample], tolerance: Tolerance?) -> Bool {
+  has_fitting_line(samples, tolerance) and entrance_numerator(samples) < 0
 }
 
 // Whether these samples really have this problem. No two problems can both apply.
-pub spec fn is_problem_of(problem: Problem, samples: [Sample]) -> Bool {
+pub spec fn is_problem_of(problem: Problem, samples: [Sample], tolerance: Tolerance?) -> Bool {
   match problem {
     :one_length => not has_two_lengths(samples)
     :close_lengths => has_two_lengths(samples) and not has_line(samples)
-    :negative_entrance(pascals) => has_negative_entrance(samples)
+    :scattered(percent) => has_line(samples)
+      and not has_fitting_line(samples, tolerance)
+      and is_worst_miss(percent, samples)
+    :negative_entrance(pascals) => has_negative_entrance(samples, tolerance)
       and is_quotient(pascals, entrance_numerator(samples), denominator(samples))
-    :no_wall_stress =>
-      has_line(samples) and entrance_numerator(samples) >= 0 and slope_numerator(samples) <= 0
+    :no_wall_stress => has_fitting_line(samples, tolerance)
+      and entrance_numerator(samples) >= 0
+      and slope_numerator(samples) <= 0
   }
 }
 
@@ -112,6 +129,35 @@ spec fn slope_numerator(samples: [Sample]) -> Int {
 spec fn denominator(samples: [Sample]) -> Int {
   samples.sum(s => length_of(s) * length_of(s)) * samples.size
     - samples.sum(s => length_of(s)) * samples.sum(s => length_of(s))
+}
+
+// A sample's distance in pressure from the line through `samples`, times that line's denominator.
+spec fn distance(sample: Sample, samples: [Sample]) -> Int {
+  on_line = entrance_numerator(samples) + slope_numerator(samples) * length_of(sample)
+  (denominator(samples) * pressure_of(sample) - on_line).abs()
+}
+
+// Whether that distance is more than the tolerance, as a percentage of the sample's own pressure.
+// A tolerance's units are millionths.
+spec fn misses(sample: Sample, samples: [Sample], tolerance: Tolerance) -> Bool {
+  100 * distance(sample, samples) * 1_000_000
+    > denominator(samples) * pressure_of(sample) * tolerance.units
+}
+
+spec fn fits(samples: [Sample], tolerance: Tolerance) -> Bool {
+  every sample in samples { not misses(sample, samples, tolerance) }
+}
+
+spec fn is_miss(percent: F64, sample: Sample, samples: [Sample]) -> Bool {
+  is_quotient(percent, 100 * distance(sample, samples), denominator(samples) * pressure_of(sample))
+}
+
+spec fn is_worst_miss(percent: F64, samples: [Sample]) -> Bool {
+  any worst in samples {
+    is_miss(percent, worst, samples) and every other in samples {
+      distance(other, samples) * pressure_of(worst) <= distance(worst, samples) * pressure_of(other)
+    }
+  }
 }
 
 spec fn length_of(sample: Sample) -> Int { sample.setup.die.length.units }
@@ -155,6 +201,38 @@ fn quotient(dividend: Integer, divisor: Integer) -> F64 {
   dividend.divide_to_float(divisor) else panic("with two lengths, a line is finite")
 }
 
+// A sample's distance in pressure from this line, times the divisor.
+fn Line.distance_to(self, sample: Sample) -> Integer {
+  on_line = @intercept.add(@slope.mul_int(sample.setup.die.length.units))
+  @divisor.mul_int(sample.reading.pressure).sub(on_line).abs()
+}
+
+fn Line.is_missed_by(self, sample: Sample, tolerance: Tolerance) -> Bool {
+  allowed = @divisor.mul_int(sample.reading.pressure).mul_int(tolerance.units)
+  @distance_to(sample).mul_int(tolerances.whole).compare(allowed) > 0
+}
+
+// A sample's distance from this line, as a percentage of its own pressure.
+fn Line.miss(self, sample: Sample) -> F64 {
+  proved require @divisor.value() > 0
+
+  quotient(@distance_to(sample).mul_int(100), @divisor.mul_int(sample.reading.pressure))
+}
+
+fn Line.worst_miss(self, samples: [Sample]) -> F64 {
+  require not samples.is_empty()
+  proved require @divisor.value() > 0
+
+  var worst = 0
+  for at, sample in samples {
+    this = @distance_to(sample).mul_int(samples[worst].reading.pressure)
+    that = @distance_to(samples[worst]).mul_int(sample.reading.pressure)
+    if this.compare(that) > 0 { worst = at }
+  }
+
+  @miss(samples[worst])
+}
+
 // Returns each die once, shortest first.
 pub fn dies_of(samples: [Sample]) -> List<Die> {
   claim are_dies_of(result, samples)
@@ -177,11 +255,11 @@ fn are_lengths_far_apart(dies: [Die]) -> Bool {
   lengths.min() is some(shortest) and lengths.max() is some(longest) and 5 * longest >= 6 * shortest
 }
 
-pub fn correct(condition: Condition, samples: [Sample]) -> Point {
+pub fn correct(condition: Condition, samples: [Sample], tolerance: Tolerance? = none) -> Point {
   proved require every sample in samples { sample.condition() == condition }
   claim if succeeds { result.condition == condition and result.samples == samples }
-  claim succeeds == has_usable_line(samples)
-  claim if fails problem { is_problem_of(problem, samples) }
+  claim succeeds == has_usable_line(samples, tolerance)
+  claim if fails problem { is_problem_of(problem, samples, tolerance) }
 
   dies = dies_of(samples)
   if not dies.any(a => dies.any(b => a.serial != b.serial and a.length != b.length)) {
@@ -192,6 +270,10 @@ pub fn correct(condition: Condition, samples: [Sample]) -> Point {
 
   proof denominator_is_positive(samples)
   line = least_squares(samples)
+  if tolerance is some(limit) and samples.any(sample => line.is_missed_by(sample, limit)) {
+    fail Problem.scattered(line.worst_miss(samples))
+  }
+
   entrance_pressure = quotient(line.intercept, line.divisor)
   if line.intercept.compare(zero) < 0 { fail Problem.negative_entrance(entrance_pressure) }
   if line.slope.compare(zero) <= 0 { fail Problem.no_wall_stress }

@@ -1,13 +1,13 @@
 import ./die_table { Millimeters }
 import ./lab { sample }
 
-fn fit(samples: [Sample]) -> Point {
+fn fit(samples: [Sample], tolerance: Tolerance? = none) -> Point {
   condition = samples[0].condition()
-  correct(condition, samples.filter(each => each.condition() == condition))
+  correct(condition, samples.filter(each => each.condition() == condition), tolerance)
 }
 
-fn problem_of(samples: [Sample]) -> Problem? {
-  _ = fit(samples) catch problem { return problem }
+fn problem_of(samples: [Sample], tolerance: Tolerance? = none) -> Problem? {
+  _ = fit(samples, tolerance) catch problem { return problem }
   none
 }
 
@@ -103,4 +103,34 @@ test "the largest lengths and pressures don't overflow" {
   most = Int.max_value()
   point = fit([sample(2, most - 1), sample(Millimeters.units(most), most)])
   expect point.entrance_pressure == F64(most) and point.wall_stress > 0.0
+}
+
+test "a miss of just the tolerance fits, and any more doesn't" {
+  // The line is at 5200 for the middle die, which is 4% of that reading's own pressure away.
+  samples = [sample(5, 3000), sample(10, 5000), sample(15, 7600)]
+  expect fit(samples, 4).wall_stress == 115.0
+  expect problem_of(samples, 3.999999) == :scattered(4.0)
+}
+
+test "misses are compared exactly, even where floats can't tell them apart" {
+  unit = 100_000_000_000_000_000
+  (short, middle) = (sample(5, 30 * unit), sample(10, 50 * unit))
+  expect problem_of([short, middle, sample(15, 76 * unit)], 4) is none
+  expect problem_of([short, middle, sample(15, 76 * unit + 1)], 4) == :scattered(4.0)
+}
+
+test "the worst miss is the largest share of a pressure, and not the longest distance" {
+  // These are 100, 200 and 100 from their line.
+  expect problem_of([sample(5, 1000), sample(10, 5000), sample(15, 9600)], 1) == :scattered(10.0)
+}
+
+test "fit is checked after the lengths, and before the entrance pressure and the slope" {
+  expect fit([sample(10, 5000), sample(10, 9000)], 1) fails :one_length
+  expect fit([sample(10, 5000), sample(11, 9000), sample(11, 5400)], 1) fails :close_lengths
+
+  (first, last, problem) =
+    each((3000, 12_000, Problem.negative_entrance(-2000.0)), (9000, 6000, Problem.no_wall_stress))
+  samples = [sample(10, first), sample(20, 6000), sample(30, last)]
+  expect fit(samples, 1) fails :scattered(_)
+  expect problem_of(samples, 20) == problem
 }

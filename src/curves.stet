@@ -5,6 +5,7 @@ part proofs/curves
 import ./bagley { Point }
 import ./rabinowitsch { Corrected }
 import ./samples { Condition, Sample }
+import ./tolerances { Tolerance }
 
 pub type Reason = bagley(bagley.Problem) | rabinowitsch(rabinowitsch.Problem)
 
@@ -36,27 +37,35 @@ spec fn is_whole_step(group: [Sample], condition: Condition, samples: [Sample]) 
 }
 
 // Whether there's a point for each step that has a usable line, and for no other.
-spec fn are_points_of(points: [Point], samples: [Sample]) -> Bool {
-  (every point in points { is_whole_step(point.samples, point.condition, samples) })
+spec fn are_points_of(points: [Point], samples: [Sample], tolerance: Tolerance?) -> Bool {
+  (every point in points {
+    is_whole_step(point.samples, point.condition, samples)
+      and bagley.has_usable_line(point.samples, tolerance)
+  })
     and every sample in samples {
-      if bagley.has_usable_line(samples_at(sample.condition(), samples)) {
+      if bagley.has_usable_line(samples_at(sample.condition(), samples), tolerance) {
         any point in points { is_at(sample, point.condition) }
       }
     }
 }
 
 // Whether the reason that's given for an omission is true of it.
-spec fn is_justified(omission: Omission, points: [Point]) -> Bool {
+spec fn is_justified(omission: Omission, points: [Point], tolerance: Tolerance?) -> Bool {
   match omission.reason {
-    :bagley(problem) => bagley.is_problem_of(problem, omission.samples)
+    :bagley(problem) => bagley.is_problem_of(problem, omission.samples, tolerance)
     :rabinowitsch(problem) => any point in points {
       point.condition == omission.condition and rabinowitsch.is_problem_of(problem, point, points)
     }
   }
 }
 
-spec fn is_reported_if_negative(sample: Sample, samples: [Sample], omissions: [Omission]) -> Bool {
-  if bagley.has_negative_entrance(samples_at(sample.condition(), samples)) {
+spec fn is_reported_if_negative(
+  sample: Sample,
+  samples: [Sample],
+  tolerance: Tolerance?,
+  omissions: [Omission],
+) -> Bool {
+  if bagley.has_negative_entrance(samples_at(sample.condition(), samples), tolerance) {
     any omission in omissions {
       is_at(sample, omission.condition) and omission.reason is :bagley(:negative_entrance(_))
     }
@@ -83,19 +92,24 @@ spec fn times_omitted(sample: Sample, omissions: [Omission]) -> Int {
   omissions.count(omission => is_at(sample, omission.condition))
 }
 
-fn remove_entrance_pressures(samples: [Sample]) -> (List<Point>, List<Omission>) {
-  claim are_points_of(result.0, samples) and are_distinct(result.0)
+fn remove_entrance_pressures(
+  samples: [Sample],
+  tolerance: Tolerance?,
+) -> (List<Point>, List<Omission>) {
+  claim are_points_of(result.0, samples, tolerance) and are_distinct(result.0)
   claim every omission in result.1 {
     is_whole_step(omission.samples, omission.condition, samples)
       and omission.reason is :bagley(problem)
-      and bagley.is_problem_of(problem, omission.samples)
+      and bagley.is_problem_of(problem, omission.samples, tolerance)
   }
 
   claim every sample in samples {
     times_in_points(sample, result.0) + times_omitted(sample, result.1) == 1
   }
 
-  claim every sample in samples { is_reported_if_negative(sample, samples, result.1) }
+  claim every sample in samples {
+    is_reported_if_negative(sample, samples, tolerance, result.1)
+  }
 
   var points = List<Point>(), omissions = List<Omission>()
   groups = samples.group_by(sample => sample.condition())
@@ -103,13 +117,15 @@ fn remove_entrance_pressures(samples: [Sample]) -> (List<Point>, List<Omission>)
   for condition, group in groups {
     invariant are_distinct(points)
     invariant every point in points {
-      not _rest.has(point.condition) and is_whole_step(point.samples, point.condition, samples)
+      not _rest.has(point.condition)
+        and is_whole_step(point.samples, point.condition, samples)
+        and bagley.has_usable_line(point.samples, tolerance)
     }
 
     invariant every omission in omissions {
       is_whole_step(omission.samples, omission.condition, samples)
         and omission.reason is :bagley(problem)
-        and bagley.is_problem_of(problem, omission.samples)
+        and bagley.is_problem_of(problem, omission.samples, tolerance)
     }
 
     invariant every sample in samples {
@@ -118,16 +134,17 @@ fn remove_entrance_pressures(samples: [Sample]) -> (List<Point>, List<Omission>)
     }
 
     invariant every sample in samples {
-      _rest.has(sample.condition()) or is_reported_if_negative(sample, samples, omissions)
+      _rest.has(sample.condition())
+        or is_reported_if_negative(sample, samples, tolerance, omissions)
     }
 
     invariant every sample in samples {
       _rest.has(sample.condition())
-        or not bagley.has_usable_line(samples_at(sample.condition(), samples))
+        or not bagley.has_usable_line(samples_at(sample.condition(), samples), tolerance)
         or any point in points { is_at(sample, point.condition) }
     }
 
-    point = bagley.correct(condition, group) catch problem {
+    point = bagley.correct(condition, group, tolerance) catch problem {
       omissions.push(Omission { condition, samples: group, reason: :bagley(problem) })
       continue
     }
@@ -138,7 +155,7 @@ fn remove_entrance_pressures(samples: [Sample]) -> (List<Point>, List<Omission>)
   (points, omissions)
 }
 
-pub fn of_samples(samples: [Sample]) -> Curves {
+pub fn of_samples(samples: [Sample], tolerance: Tolerance? = none) -> Curves {
   // Each sample's step is corrected or left out, just once, and with all of its samples.
   claim every sample in samples {
     times_corrected(sample, result.corrected) + times_omitted(sample, result.omissions) == 1
@@ -153,13 +170,13 @@ pub fn of_samples(samples: [Sample]) -> Curves {
   }
 
   // A slope comes from the nearest steps that have a usable line and are far enough away.
-  claim are_points_of(result.points, samples)
+  claim are_points_of(result.points, samples, tolerance)
   claim every each in result.corrected {
     rabinowitsch.is_local_slope(each.slope, each.point, result.points)
   }
 
   // Nothing is left out without cause.
-  claim every omission in result.omissions { is_justified(omission, result.points) }
+  claim every omission in result.omissions { is_justified(omission, result.points, tolerance) }
 
   // No sample vanishes or counts twice, even if another is just like it.
   claim every sample in samples {
@@ -172,17 +189,19 @@ pub fn of_samples(samples: [Sample]) -> Curves {
   }
 
   // A negative entrance pressure is never passed over, or left out under another name.
-  claim every sample in samples { is_reported_if_negative(sample, samples, result.omissions) }
+  claim every sample in samples {
+    is_reported_if_negative(sample, samples, tolerance, result.omissions)
+  }
 
   claim every i in 1..result.corrected.size {
     result.corrected[i - 1].point.condition < result.corrected[i].point.condition
   }
 
-  var (points, omissions) = remove_entrance_pressures(samples)
+  var (points, omissions) = remove_entrance_pressures(samples, tolerance)
   points.sort_by(point => point.condition)
   prove are_distinct(points)
   prove rabinowitsch.is_in_order(points)
-  prove are_points_of(points, samples)
+  prove are_points_of(points, samples, tolerance)
 
   var corrected = List<Corrected>()
   for at, point in points {
@@ -200,7 +219,7 @@ pub fn of_samples(samples: [Sample]) -> Curves {
 
     invariant every omission in omissions {
       is_whole_step(omission.samples, omission.condition, samples)
-        and is_justified(omission, points)
+        and is_justified(omission, points, tolerance)
     }
 
     invariant every i in 1..corrected.size {
@@ -211,7 +230,9 @@ pub fn of_samples(samples: [Sample]) -> Curves {
       every later in points[at..] { each.point.condition < later.condition }
     }
 
-    invariant every sample in samples { is_reported_if_negative(sample, samples, omissions) }
+    invariant every sample in samples {
+      is_reported_if_negative(sample, samples, tolerance, omissions)
+    }
 
     next = rabinowitsch.correct(points, at) catch problem {
       reason = Reason.rabinowitsch(problem)

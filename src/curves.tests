@@ -47,6 +47,17 @@ test "omissions are in order, whichever correction refused them" {
   expect curves.omissions.map(each => each.samples[0].reading.speed) == [1, 2, 4]
 }
 
+test "a step that doesn't fit is left out, and is nobody's neighbor" {
+  scattered = [sample(10, 6000, speed: 2), sample(20, 9000, speed: 2), sample(30, 15_000, speed: 2)]
+  slow = [sample(10, 5000), sample(20, 9000)]
+  fast = [sample(10, 9000, speed: 4), sample(20, 17_000, speed: 4)]
+  curves = of_samples(slow[..] + scattered + fast, 2)
+  expect curves.corrected.map(each => each.point.samples) == [slow, fast]
+  expect curves.corrected.all(each => each.slope.is_near(0.5, 1e-12))
+  expect curves.omissions.map(each => each.samples) == [scattered]
+  expect curves.omissions[0].reason == :bagley(:scattered(100.0 / 9.0))
+}
+
 test "an empty batch has no points" {
   curves = of_samples([])
   expect curves.corrected.is_empty() and curves.omissions.is_empty()

@@ -1,4 +1,4 @@
-// capillary --dies TABLE FOLDER
+// capillary --dies TABLE [--tolerance T] FOLDER
 //
 // Prints the true flow curves for a folder of runs, and logs whatever it has to leave out.
 import cli
@@ -10,14 +10,15 @@ import ./calibrations { Calibrations, was_looked_up }
 import ./curves
 import ./report
 import ./samples { Sample }
+import ./tolerances { Tolerance }
 
 // A sample's die is the one that the library returned for the serial in its run's header.
-claim before curves.of_samples(samples) {
+claim before curves.of_samples(samples, _) {
   every sample in samples { was_looked_up(sample.setup.header.serial, sample.setup.die) }
 }
 
 // A serial stands for one die throughout the batch.
-claim before curves.of_samples(samples) {
+claim before curves.of_samples(samples, _) {
   every a in samples {
     every b in samples {
       if a.setup.die.serial == b.setup.die.serial { a.setup.die == b.setup.die }
@@ -28,10 +29,13 @@ claim before curves.of_samples(samples) {
 // Applies the Bagley and Rabinowitsch corrections to the .run files in FOLDER, and prints CSV.
 data Options {
   folder: cli.File,
-  dies: cli.File,  // the file of die calibrations
+  dies: cli.File,    // the file of die calibrations
+  tolerance: Text?,  // how far a good pressure may be off, in percent
 }
 
-Options is cli.Cli { folder as "FOLDER", dies as "--dies TABLE" }
+Options is cli.Cli {
+  folder as "FOLDER", dies as "--dies TABLE", tolerance as "--tolerance T"
+}
 
 table Exit    | code: u8 {
   complete    | 0
@@ -51,15 +55,15 @@ fn give_up(exit: Exit, message: Str) -> Exit {
   exit
 }
 
-fn correct_folder(folder: Path, edit dies: Calibrations) -> Exit {
+fn correct_folder(folder: Path, tolerance: Tolerance?, edit dies: Calibrations) -> Exit {
   proved require dies.known.is_empty()
 
   // The curves are made from all the samples of the accepted runs, and from nothing else.
-  claim before curves.of_samples(samples) {
+  claim before curves.of_samples(samples, _) {
     samples == batch.read_samples.calls.flat_map(call => call.result else [])
   }
 
-  claim before curves.of_samples(_) {
+  claim before curves.of_samples(_, _) {
     any batch.run_names(listed) returned names {
       listed == folder and batch.read_samples.calls.size == names.size and every name in names {
         batch.read_samples(file: batch.run_path(folder, name)) called
@@ -67,11 +71,13 @@ fn correct_folder(folder: Path, edit dies: Calibrations) -> Exit {
     }
   }
 
+  claim before curves.of_samples(_, used) { used == tolerance }
+
   // What's printed is the sheet for those curves, and whatever is left out is reported first.
   claim never uses Stdout except [io.write_stdout]
   claim io.write_stdout.calls.size <= 1
   claim before io.write_stdout(output) {
-    any curves.of_samples(_) returned found {
+    any curves.of_samples(_, _) returned found {
       any report.sheet(points) returned text {
         identical(points, found.corrected) and output == text.bytes
       }
@@ -79,7 +85,7 @@ fn correct_folder(folder: Path, edit dies: Calibrations) -> Exit {
   }
 
   claim before io.write_stdout(_) {
-    every curves.of_samples(_) returned found {
+    every curves.of_samples(_, _) returned found {
       every omission in found.omissions { warn(report.omission(omission)) called }
     }
   }
@@ -96,7 +102,7 @@ fn correct_folder(folder: Path, edit dies: Calibrations) -> Exit {
   claim (result is :complete)
     == (io.write_stdout returned _
       and not batch.read_samples failed _
-      and every curves.of_samples(_) returned found { found.omissions.is_empty() })
+      and every curves.of_samples(_, _) returned found { found.omissions.is_empty() })
 
   names = batch.run_names(folder) catch e { return give_up(:cant_start, e.unquoted()) }
   if names.is_empty() { return give_up(:cant_start, "the folder has no .run files") }
@@ -124,7 +130,7 @@ fn correct_folder(folder: Path, edit dies: Calibrations) -> Exit {
     samples.append(run_samples)
   }
 
-  found = curves.of_samples(samples)
+  found = curves.of_samples(samples, tolerance)
   for at, omission in found.omissions {
     invariant every earlier in found.omissions[..at] { warn(report.omission(earlier)) called }
 
@@ -147,6 +153,11 @@ fn is_stream(path: Path) -> Bool {
 
 fn main() -> u8 {
   options = cli.read<Options>("capillary") catch e { return cli.report(e) }
+  tolerance = if options.tolerance is some(text) { tolerances.parse(text) } else { none }
+  if options.tolerance is not none and tolerance is none {
+    return give_up(:cant_start, "bad tolerance: it has to be a number above 0 and below 100").code
+  }
+
   if is_stream(options.dies.path()) {
     return give_up(:cant_start, "can't load the die table: it has to be an ordinary file").code
   }
@@ -155,5 +166,5 @@ fn main() -> u8 {
     return give_up(:cant_start, "can't load the die table: {e.message}").code
   }
 
-  correct_folder(options.folder.path(), edit dies).code
+  correct_folder(options.folder.path(), tolerance, edit dies).code
 }

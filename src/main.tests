@@ -267,6 +267,28 @@ test "a slope of 0.051 is printed, and one of 0.049 isn't" with scenarios {
   )
 }
 
+test "a step whose readings aren't on a line is reported with its worst miss" with scenarios {
+  with_two_runs(() => {
+    write_file("runs/middle.run", run_file("A10", "1 5\n4 12\n"))
+    result = run_command("--tolerance 2 {command}")
+    expect result.exit_code == 1
+      and result.stderr.lines() == [
+        "capillary: PP, 1 mm bore, 30/s (dies: A5 A10 A20): point left out: there's no other usable rate to take a slope from",
+        "capillary: PP, 1 mm bore, 120/s (dies: A5 A10 A20): point left out: its readings don't lie on a line, worst miss 14.2857%",
+      ]
+  })
+}
+
+test "it can't start with a bad tolerance" with scenarios {
+  tolerance = each(" 100", " 0", " -2", " 2%", "=")
+  with_two_runs(() => {
+    expect run_command("--tolerance{tolerance} {command}") == CommandResult {
+      exit_code: 2,
+      stderr: "capillary: bad tolerance: it has to be a number above 0 and below 100\n",
+    }
+  })
+}
+
 test "it can't start without a table and some runs" with scenarios {
   with_two_runs(() => {
     write_file("empty/notes.txt", "")

@@ -78,6 +78,7 @@ fn explain(reason: Reason) -> Text {
   match reason {
     :bagley(:one_length) => "it needs two dies of different lengths"
     :bagley(:close_lengths) => "its dies' lengths are too close"
+    :bagley(:scattered(miss)) => "its readings don't lie on a line, worst miss {number(miss)}%"
     :bagley(:negative_entrance(pascals)) =>
       "negative entrance pressure, {number(pascals / 1e6)} MPa"
     :bagley(:no_wall_stress) => "pressure doesn't rise with the die's length"
@@ -91,6 +92,10 @@ fn explain(reason: Reason) -> Text {
 pub fn omission(omission: Omission) -> Text {
   claim if omission.reason is :bagley(:negative_entrance(pascals)) {
     result.ends_with("negative entrance pressure, {number(pascals / 1e6)} MPa")
+  }
+
+  claim if omission.reason is :bagley(:scattered(miss)) {
+    result.ends_with("its readings don't lie on a line, worst miss {number(miss)}%")
   }
 
   claim if omission.reason is :rabinowitsch(:too_flat(slope)) {

@@ -15,7 +15,7 @@ pub type MillimetersPerMinute = Decimal(6)
 pub type Speed = MillimetersPerMinute where it > 0
 
 pub type Pascals = Int where it > 0
-type Millionths = Int where it > 0
+pub type Millionths = Int where it > 0
 
 pub data Header { melt: Text, serial: Text, bore: Diameter, barrel: Diameter }
 pub data Reading { speed: Speed, pressure: Pascals }
@@ -46,7 +46,7 @@ pub fn Mistake.message(self) -> Text {
 
 // Reads a positive number in millionths. It rounds as die_table.c does, so that a bore which is
 // written alike in a header and in the die table always agrees.
-fn parse_millionths(text: Str) -> Millionths? {
+pub fn parse_millionths(text: Str) -> Millionths? {
   number = try text.to_float()
   Millionths.of(try (number * 1e6).round().to_int())
 }

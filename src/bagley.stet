@@ -2,7 +2,7 @@
 //
 //     pressure = entrance pressure + 4 * wall stress * length / bore
 
-part proofs/bagley
+part outliers, proofs/bagley
 
 import big { Integer }
 import ./die_table { Die }
@@ -167,10 +167,19 @@ spec fn pressure_of(sample: Sample) -> Int { sample.reading.pressure }
 // entrance pressure of zero would come out negative about half of the time.
 type Line { intercept: Integer, slope: Integer, divisor: Integer }
 
-fn least_squares(samples: [Sample]) -> Line {
-  claim result.intercept.value() == entrance_numerator(samples)
-  claim result.slope.value() == slope_numerator(samples)
-  claim result.divisor.value() == denominator(samples)
+// All that a line needs of its samples, where x is a length and y is a pressure.
+type Sums { count: Int, x: Integer, y: Integer, xx: Integer, xy: Integer }
+
+spec fn are_sums_of(sums: Sums, samples: [Sample]) -> Bool {
+  sums.count == samples.size
+    and sums.x.value() == samples.sum(s => length_of(s))
+    and sums.y.value() == samples.sum(s => pressure_of(s))
+    and sums.xx.value() == samples.sum(s => length_of(s) * length_of(s))
+    and sums.xy.value() == samples.sum(s => length_of(s) * pressure_of(s))
+}
+
+fn Sums.of(samples: [Sample]) -> Sums {
+  claim are_sums_of(result, samples)
 
   var sum_x = zero, sum_y = zero, sum_xx = zero, sum_xy = zero
   for at, sample in samples {
@@ -187,11 +196,35 @@ fn least_squares(samples: [Sample]) -> Line {
     sum_xy = sum_xy.add(x.mul(y))
   }
 
-  Line {
-    intercept: sum_y.mul(sum_xx).sub(sum_x.mul(sum_xy)),
-    slope: sum_xy.mul_int(samples.size).sub(sum_x.mul(sum_y)),
-    divisor: sum_xx.mul_int(samples.size).sub(sum_x.mul(sum_x)),
+  Sums { count: samples.size, x: sum_x, y: sum_y, xx: sum_xx, xy: sum_xy }
+}
+
+fn Sums.without(self, sample: Sample) -> Sums {
+  x = Integer.from_int(sample.setup.die.length.units)
+  y = Integer.from_int(sample.reading.pressure)
+  Sums {
+    count: @count - 1,
+    x: @x.sub(x),
+    y: @y.sub(y),
+    xx: @xx.sub(x.mul(x)),
+    xy: @xy.sub(x.mul(y)),
   }
+}
+
+fn Sums.line(self) -> Line {
+  Line {
+    intercept: @y.mul(@xx).sub(@x.mul(@xy)),
+    slope: @xy.mul_int(@count).sub(@x.mul(@y)),
+    divisor: @xx.mul_int(@count).sub(@x.mul(@x)),
+  }
+}
+
+fn least_squares(samples: [Sample]) -> Line {
+  claim result.intercept.value() == entrance_numerator(samples)
+  claim result.slope.value() == slope_numerator(samples)
+  claim result.divisor.value() == denominator(samples)
+
+  Sums.of(samples).line()
 }
 
 fn quotient(dividend: Integer, divisor: Integer) -> F64 {
@@ -210,6 +243,10 @@ fn Line.distance_to(self, sample: Sample) -> Integer {
 fn Line.is_missed_by(self, sample: Sample, tolerance: Tolerance) -> Bool {
   allowed = @divisor.mul_int(sample.reading.pressure).mul_int(tolerance.units)
   @distance_to(sample).mul_int(tolerances.whole).compare(allowed) > 0
+}
+
+fn Line.is_fit_by(self, samples: [Sample], tolerance: Tolerance) -> Bool {
+  not samples.any(sample => @is_missed_by(sample, tolerance))
 }
 
 // A sample's distance from this line, as a percentage of its own pressure.
@@ -255,6 +292,14 @@ fn are_lengths_far_apart(dies: [Die]) -> Bool {
   lengths.min() is some(shortest) and lengths.max() is some(longest) and 5 * longest >= 6 * shortest
 }
 
+fn length_problem(dies: [Die]) -> Problem? {
+  if not dies.any(a => dies.any(b => a.serial != b.serial and a.length != b.length)) {
+    return :one_length
+  }
+
+  if are_lengths_far_apart(dies) { none } else { :close_lengths }
+}
+
 pub fn correct(condition: Condition, samples: [Sample], tolerance: Tolerance? = none) -> Point {
   proved require every sample in samples { sample.condition() == condition }
   claim if succeeds { result.condition == condition and result.samples == samples }
@@ -262,15 +307,11 @@ pub fn correct(condition: Condition, samples: [Sample], tolerance: Tolerance? = 
   claim if fails problem { is_problem_of(problem, samples, tolerance) }
 
   dies = dies_of(samples)
-  if not dies.any(a => dies.any(b => a.serial != b.serial and a.length != b.length)) {
-    fail Problem.one_length
-  }
-
-  if not are_lengths_far_apart(dies) { fail Problem.close_lengths }
+  if length_problem(dies) is some(problem) { fail problem }
 
   proof denominator_is_positive(samples)
   line = least_squares(samples)
-  if tolerance is some(limit) and samples.any(sample => line.is_missed_by(sample, limit)) {
+  if tolerance is some(limit) and not line.is_fit_by(samples, limit) {
     fail Problem.scattered(line.worst_miss(samples))
   }
 

@@ -134,3 +134,55 @@ test "fit is checked after the lengths, and before the entrance pressure and the
   expect fit(samples, 1) fails :scattered(_)
   expect problem_of(samples, 20) == problem
 }
+
+test "one bad reading among four is found, wherever it is" {
+  at = each(0..4)
+  var samples = [sample(5, 6000), sample(10, 10_000), sample(20, 18_000), sample(30, 26_000)]
+  expect find_outlier(samples, 2) is none
+
+  samples[at] = sample(samples[at].setup.die.length, samples[at].reading.pressure / 2)
+  expect find_outlier(samples, 2) == Outlier { at, miss: 100.0 }
+}
+
+test "no reading is blamed among fewer than four" (readings: [(u8, u16)], tolerance: Tolerance) {
+  samples = readings.first_items(3)
+    .map(((length, pressure)) => { sample(Millimeters(2 + Int(length) % 4), 1 + Int(pressure)) })
+  expect find_outlier(samples, tolerance) is none
+}
+
+test "no reading is blamed if two could be, or none" {
+  // Without either of the last two, the rest fit.
+  expect find_outlier(
+    [sample(5, 12_000), sample(10, 20_000), sample(20, 36_000), sample(30, 49_600)],
+    2,
+  ) is none
+
+  // A bad reading that's repeated is two bad readings.
+  good = [sample(5, 3000), sample(10, 5000), sample(20, 9000)]
+  expect find_outlier(good[..] + [sample(30, 9000)], 2) is not none
+  expect find_outlier(good[..] + [sample(30, 9000), sample(30, 9000)], 2) is none
+}
+
+test "a sole suspect isn't blamed unless it misses the others' line" {
+  samples = [
+    sample(5, 23_800),
+    sample(10, 40_800),
+    sample(20, 71_000),
+    sample(30, 102_400),
+    sample(40, 137_600),
+  ]
+  expect fit(samples, 2) fails :scattered(_)
+  expect sole_suspect(samples, Sums.of(samples), 2) is not none
+  expect find_outlier(samples, 2) is none
+}
+
+test "a reading isn't a suspect if the others have one length" {
+  samples = [sample(5, 3000), sample(20, 9000), sample(5, 4000), sample(5, 3000)]
+  expect find_outlier(samples, 2) == Outlier { at: 2, miss: 25.0 }
+}
+
+test "the others' lengths may be close, but the whole step's may not" {
+  close = [sample(20, 18_000), sample(22, 19_600), sample(23, 20_400)]
+  expect find_outlier(close[..] + [sample(24, 10_600)], 1) == Outlier { at: 3, miss: 100.0 }
+  expect find_outlier(close[..] + [sample(23.999999, 10_600)], 1) is none
+}

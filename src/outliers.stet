@@ -1,0 +1,87 @@
+// Finds the one bad reading that keeps a step's samples off their line, if it can be told.
+
+part of bagley
+
+// `miss` is how far it is from the line of the others, as a percentage of its own pressure.
+pub data Outlier { at: Size, miss: F64 }
+
+spec fn has_different_lengths(samples: [Sample]) -> Bool {
+  any a in samples {
+    any b in samples { length_of(a) != length_of(b) }
+  }
+}
+
+spec fn is_suspect(at: Int, samples: [Sample], tolerance: Tolerance) -> Bool {
+  0 <= at < samples.size
+    and has_different_lengths(samples.without(at))
+    and fits(samples.without(at), tolerance)
+}
+
+spec fn is_sole_suspect(at: Int, samples: [Sample], tolerance: Tolerance) -> Bool {
+  is_suspect(at, samples, tolerance) and every other in 0..samples.size {
+    if is_suspect(other, samples, tolerance) { other == at }
+  }
+}
+
+// Whether a step's sample is the one to leave out.
+pub spec fn is_outlier(at: Int, samples: [Sample], tolerance: Tolerance) -> Bool {
+  has_line(samples)
+    and not fits(samples, tolerance)
+    and is_sole_suspect(at, samples, tolerance)
+    and misses(samples[at], samples.without(at), tolerance)
+}
+
+fn sole_suspect(samples: [Sample], sums: Sums, tolerance: Tolerance) -> Size? {
+  proved require are_sums_of(sums, samples)
+  claim if result is some(at) { is_sole_suspect(at, samples, tolerance) }
+  claim result is not none
+    or every at in 0..samples.size { not is_sole_suspect(at, samples, tolerance) }
+
+  // A sample that missed one line will probably miss the next. Trying those first saves a search
+  // of the whole step for each of its samples.
+  var suspect: Size? = none, misfits = List<Size>()
+  for at, sample in samples {
+    line = sums.without(sample).line()
+    if line.divisor.is_zero() { continue }  // The others all have one length.
+    if misfits.any(other => other != at and line.is_missed_by(samples[other], tolerance)) {
+      continue
+    }
+
+    if first_misfit(samples, at, line, tolerance) is some(other) {
+      misfits.push(other)
+    } else if suspect is none {
+      suspect = at
+    } else {
+      return none
+    }
+  }
+
+  suspect
+}
+
+// The first sample that misses the line, apart from the one at `skipped`.
+fn first_misfit(samples: [Sample], skipped: Size, line: Line, tolerance: Tolerance) -> Size? {
+  for at, sample in samples {
+    if at != skipped and line.is_missed_by(sample, tolerance) { return at }
+  }
+
+  none
+}
+
+pub fn find_outlier(samples: [Sample], tolerance: Tolerance) -> Outlier? {
+  claim if result is some(outlier) {
+    is_outlier(outlier.at, samples, tolerance)
+      and is_miss(outlier.miss, samples[outlier.at], samples.without(outlier.at))
+  }
+
+  claim result is not none or every at in 0..samples.size { not is_outlier(at, samples, tolerance) }
+
+  sums = Sums.of(samples)
+  if sums.line().is_fit_by(samples, tolerance) { return none }
+  if length_problem(dies_of(samples)) is not none { return none }
+
+  at = try sole_suspect(samples, sums, tolerance)
+  line = sums.without(samples[at]).line()
+  if not line.is_missed_by(samples[at], tolerance) { return none }
+  Outlier { at, miss: line.miss(samples[at]) }
+}

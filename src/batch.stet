@@ -57,7 +57,11 @@ spec fn agrees(header: Header, known: Map<Text, Die>) -> Bool {
   known.get(header.serial) is some(die) and die.serial == header.serial and die.bore == header.bore
 }
 
-pub fn read_samples(file: Path, edit dies: Calibrations) -> List<Sample> {
+pub fn read_samples(file: Path, name: Str, edit dies: Calibrations) -> List<Sample> {
+  claim if succeeds {
+    every sample in result { sample.setup.name == name }
+  }
+
   claim if succeeds {
     any io.read_text(path, _) returned text {
       path == file and runs.parse(text) returns run and are_samples_of(result, run, dies.known)
@@ -83,5 +87,7 @@ pub fn read_samples(file: Path, edit dies: Calibrations) -> List<Sample> {
   run = runs.parse(text) catch e { fail Refusal { reason: e.message() } }
   serial = run.header.serial
   die = dies.find(serial) catch e { fail Refusal { reason: explain_lookup(e, serial) } }
-  samples.of_run(run, die) catch e { fail Refusal { reason: explain_mismatch(e, run.header) } }
+  samples.of_run(name, run, die) catch e {
+    fail Refusal { reason: explain_mismatch(e, run.header) }
+  }
 }

@@ -15,5 +15,9 @@ pub fn sample(
 ) -> Sample {
   die = Die { serial: serial else "{F64(bore)}x{F64(length)}", bore, length }
   header = Header { melt, serial: die.serial, bore, barrel }
-  samples.of_run(Run { header, readings: [Reading { speed, pressure }] }, die)[0]
+  samples.of_run(
+    "{die.serial}.run",
+    Run { header, readings: [Reading { speed, pressure }] },
+    die,
+  )[0]
 }

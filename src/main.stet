@@ -66,7 +66,7 @@ fn correct_folder(folder: Path, tolerance: Tolerance?, edit dies: Calibrations) 
   claim before curves.of_samples(_, _) {
     any batch.run_names(listed) returned names {
       listed == folder and batch.read_samples.calls.size == names.size and every name in names {
-        batch.read_samples(file: batch.run_path(folder, name)) called
+        batch.read_samples(file: batch.run_path(folder, name), name: name) called
       }
     }
   }
@@ -90,7 +90,7 @@ fn correct_folder(folder: Path, tolerance: Tolerance?, edit dies: Calibrations) 
     }
   }
 
-  claim after batch.read_samples(_, _) failed refusal {
+  claim after batch.read_samples(_, _, _) failed refusal {
     any warn(message) returned _ { message.ends_with(refusal.reason) }
   }
 
@@ -113,7 +113,7 @@ fn correct_folder(folder: Path, tolerance: Tolerance?, edit dies: Calibrations) 
     invariant batch.read_samples.calls.size == at
     invariant is_complete == not batch.read_samples failed _
     invariant every earlier in names[..at] {
-      batch.read_samples(file: batch.run_path(folder, earlier)) called
+      batch.read_samples(file: batch.run_path(folder, earlier), name: earlier) called
     }
 
     invariant every serial, die in dies.known { was_looked_up(serial, die) }
@@ -121,7 +121,7 @@ fn correct_folder(folder: Path, tolerance: Tolerance?, edit dies: Calibrations) 
       dies.known.get(sample.setup.header.serial) == sample.setup.die
     }
 
-    run_samples = batch.read_samples(batch.run_path(folder, name), edit dies) catch refusal {
+    run_samples = batch.read_samples(batch.run_path(folder, name), name, edit dies) catch refusal {
       warn("{name}: run left out: {refusal.reason}")
       is_complete = false
       continue

@@ -6,8 +6,8 @@ import ./runs { Diameter, Header, Reading, Run, Speed }
 
 const steps_per_decade = 100.0
 
-// A run's header, with the die that it was measured on.
-pub type Setup { pub readonly header: Header, pub readonly die: Die }
+// A run's header, with the name of its file and the die that it was measured on.
+pub type Setup { pub readonly name: Text, pub readonly header: Header, pub readonly die: Die }
   claim @header.serial == @die.serial and @header.bore == @die.bore
   claim 0 < @die.bore < @die.length
 
@@ -26,18 +26,18 @@ pub Condition is Ordered
 // How a run's header disagrees with its die's calibration, and what the calibration says.
 pub type Mismatch = serial(Text) | bore(Millimeters)
 
-pub fn of_run(run: Run, die: Die) -> List<Sample> {
+pub fn of_run(name: Str, run: Run, die: Die) -> List<Sample> {
   proved require 0 < die.bore < die.length
   claim fails == (run.header.serial != die.serial or run.header.bore != die.bore)
   claim if succeeds {
     result.map(sample => sample.reading) == run.readings and every sample in result {
-      sample.setup.header == run.header and sample.setup.die == die
+      sample.setup.name == name and sample.setup.header == run.header and sample.setup.die == die
     }
   }
 
   if run.header.serial != die.serial { fail Mismatch.serial(die.serial) }
   if run.header.bore != die.bore { fail Mismatch.bore(die.bore) }
-  setup = Frozen.of(Setup { header: run.header, die })
+  setup = Frozen.of(Setup { name, header: run.header, die })
   run.readings.map(reading => {
     rate = apparent_rate(reading.speed, run.header.barrel, run.header.bore)
     Sample { setup, reading, step: nearest_step(rate) }

@@ -4,15 +4,16 @@ const run = Run {
 }
 
 test "each reading of a run becomes a sample" {
-  samples = of_run(run, Die { serial: "A5", bore: 1, length: 5 })
+  samples = of_run("a.run", run, Die { serial: "A5", bore: 1, length: 5 })
   expect samples.map(sample => sample.reading.pressure) == [300, 900]
+  expect samples.all(sample => sample.setup.name == "a.run")
   expect samples[0].condition() == Condition { melt: "PP", bore: 1, step: 178 }
   expect samples[1].condition() == Condition { melt: "PP", bore: 1, step: 278 }
 }
 
 test "a die that disagrees with the header is refused" {
-  expect of_run(run, Die { serial: "a5", bore: 1, length: 5 }) fails :serial("a5")
-  expect of_run(run, Die { serial: "A5", bore: 1.000001, length: 5 }) fails :bore(1.000001)
+  expect of_run("a.run", run, Die { serial: "a5", bore: 1, length: 5 }) fails :serial("a5")
+  expect of_run("a.run", run, Die { serial: "A5", bore: 1.000001, length: 5 }) fails :bore(1.000001)
 }
 
 test "the apparent rate is 32 Q over pi times the bore cubed" {

@@ -144,11 +144,11 @@ spec fn misses(sample: Sample, samples: [Sample], tolerance: Tolerance) -> Bool 
     > denominator(samples) * pressure_of(sample) * tolerance.units
 }
 
-spec fn fits(samples: [Sample], tolerance: Tolerance) -> Bool {
+pub spec fn fits(samples: [Sample], tolerance: Tolerance) -> Bool {
   every sample in samples { not misses(sample, samples, tolerance) }
 }
 
-spec fn is_miss(percent: F64, sample: Sample, samples: [Sample]) -> Bool {
+pub spec fn is_miss(percent: F64, sample: Sample, samples: [Sample]) -> Bool {
   is_quotient(percent, 100 * distance(sample, samples), denominator(samples) * pressure_of(sample))
 }
 

@@ -12,10 +12,14 @@ pub type Reason = bagley(bagley.Problem) | rabinowitsch(rabinowitsch.Problem)
 // A shear rate that couldn't be corrected.
 pub data Omission { condition: Condition, samples: List<Sample>, reason: Reason }
 
-// Both lists are sorted by condition.
+// A reading that's left out on its own, with its miss from the line of the others, in percent.
+pub data BadReading { sample: Sample, miss: F64 }
+
+// The lists are sorted by condition.
 pub data Curves {
   corrected: List<Corrected>,
   omissions: List<Omission>,
+  bad_readings: List<BadReading>,
 
   // The points that the Bagley correction gave, whether or not they then had a slope.
   points: ProofOnly<List<Point>>,
@@ -31,19 +35,38 @@ spec fn samples_at(condition: Condition, samples: [Sample]) -> [Sample] {
   samples.filter(sample => is_at(sample, condition))
 }
 
-// Whether `group` is all that the batch has of one melt, bore and step, repeats included.
-spec fn is_whole_step(group: [Sample], condition: Condition, samples: [Sample]) -> Bool {
-  group.size > 0 and identical(group, samples_at(condition, samples))
+spec fn kept_at(condition: Condition, samples: [Sample], tolerance: Tolerance?) -> [Sample] {
+  bagley.without_outlier(samples_at(condition, samples), tolerance)
+}
+
+// Whether `group` is all that the batch has of one melt, bore and step, repeats included, apart
+// from an outlier.
+spec fn is_whole_step(
+  group: [Sample],
+  condition: Condition,
+  samples: [Sample],
+  tolerance: Tolerance?,
+) -> Bool {
+  group.size > 0 and identical(group, kept_at(condition, samples, tolerance))
+}
+
+// Whether this reading is its step's outlier, and really has this miss.
+spec fn is_outlier_of(bad: BadReading, step: [Sample], tolerance: Tolerance?) -> Bool {
+  tolerance is some(limit) and any at in 0..step.size {
+    identical(step[at], bad.sample)
+      and bagley.is_outlier(at, step, limit)
+      and bagley.is_miss(bad.miss, bad.sample, step.without(at))
+  }
 }
 
 // Whether there's a point for each step that has a usable line, and for no other.
 spec fn are_points_of(points: [Point], samples: [Sample], tolerance: Tolerance?) -> Bool {
   (every point in points {
-    is_whole_step(point.samples, point.condition, samples)
+    is_whole_step(point.samples, point.condition, samples, tolerance)
       and bagley.has_usable_line(point.samples, tolerance)
   })
     and every sample in samples {
-      if bagley.has_usable_line(samples_at(sample.condition(), samples), tolerance) {
+      if bagley.has_usable_line(kept_at(sample.condition(), samples, tolerance), tolerance) {
         any point in points { is_at(sample, point.condition) }
       }
     }
@@ -65,7 +88,7 @@ spec fn is_reported_if_negative(
   tolerance: Tolerance?,
   omissions: [Omission],
 ) -> Bool {
-  if bagley.has_negative_entrance(samples_at(sample.condition(), samples), tolerance) {
+  if bagley.has_negative_entrance(kept_at(sample.condition(), samples, tolerance), tolerance) {
     any omission in omissions {
       is_at(sample, omission.condition) and omission.reason is :bagley(:negative_entrance(_))
     }
@@ -92,13 +115,29 @@ spec fn times_omitted(sample: Sample, omissions: [Omission]) -> Int {
   omissions.count(omission => is_at(sample, omission.condition))
 }
 
+spec fn times_blamed(sample: Sample, bad_readings: [BadReading]) -> Int {
+  bad_readings.count(bad => identical(bad.sample, sample))
+}
+
+// Splits a step into the samples that go on, and its bad reading if it has one.
+fn screen(step: [Sample], tolerance: Tolerance?) -> (List<Sample>, BadReading?) {
+  claim identical(result.0, bagley.without_outlier(step, tolerance))
+  claim if result.1 is some(bad) { is_outlier_of(bad, step, tolerance) }
+
+  var kept = copy step
+  limit = tolerance else return (kept, none)
+  outlier = bagley.find_outlier(step, limit) else return (kept, none)
+  bad = BadReading { sample: kept.remove(outlier.at), miss: outlier.miss }
+  (kept, bad)
+}
+
 fn remove_entrance_pressures(
   samples: [Sample],
   tolerance: Tolerance?,
-) -> (List<Point>, List<Omission>) {
+) -> (List<Point>, List<Omission>, List<BadReading>) {
   claim are_points_of(result.0, samples, tolerance) and are_distinct(result.0)
   claim every omission in result.1 {
-    is_whole_step(omission.samples, omission.condition, samples)
+    is_whole_step(omission.samples, omission.condition, samples, tolerance)
       and omission.reason is :bagley(problem)
       and bagley.is_problem_of(problem, omission.samples, tolerance)
   }
@@ -111,19 +150,22 @@ fn remove_entrance_pressures(
     is_reported_if_negative(sample, samples, tolerance, result.1)
   }
 
-  var points = List<Point>(), omissions = List<Omission>()
+  var points = List<Point>(), omissions = List<Omission>(), bad_readings = List<BadReading>()
   groups = samples.group_by(sample => sample.condition())
-  prove every condition, group in groups { is_whole_step(group, condition, samples) }
+  prove every condition, group in groups {
+    group.size > 0 and identical(group, samples_at(condition, samples))
+  }
+
   for condition, group in groups {
     invariant are_distinct(points)
     invariant every point in points {
       not _rest.has(point.condition)
-        and is_whole_step(point.samples, point.condition, samples)
+        and is_whole_step(point.samples, point.condition, samples, tolerance)
         and bagley.has_usable_line(point.samples, tolerance)
     }
 
     invariant every omission in omissions {
-      is_whole_step(omission.samples, omission.condition, samples)
+      is_whole_step(omission.samples, omission.condition, samples, tolerance)
         and omission.reason is :bagley(problem)
         and bagley.is_problem_of(problem, omission.samples, tolerance)
     }
@@ -140,33 +182,36 @@ fn remove_entrance_pressures(
 
     invariant every sample in samples {
       _rest.has(sample.condition())
-        or not bagley.has_usable_line(samples_at(sample.condition(), samples), tolerance)
+        or not bagley.has_usable_line(kept_at(sample.condition(), samples, tolerance), tolerance)
         or any point in points { is_at(sample, point.condition) }
     }
 
-    point = bagley.correct(condition, group, tolerance) catch problem {
-      omissions.push(Omission { condition, samples: group, reason: :bagley(problem) })
+    (kept, outlier) = screen(group, tolerance)
+    if outlier is some(bad) { bad_readings.push(bad) }
+
+    point = bagley.correct(condition, kept, tolerance) catch problem {
+      omissions.push(Omission { condition, samples: kept, reason: :bagley(problem) })
       continue
     }
 
     points.push(point)
   }
 
-  (points, omissions)
+  (points, omissions, bad_readings)
 }
 
 pub fn of_samples(samples: [Sample], tolerance: Tolerance? = none) -> Curves {
-  // Each sample's step is corrected or left out, just once, and with all of its samples.
+  // Each sample's step is corrected or left out, just once, and with all that it kept.
   claim every sample in samples {
     times_corrected(sample, result.corrected) + times_omitted(sample, result.omissions) == 1
   }
 
   claim every each in result.corrected {
-    is_whole_step(each.point.samples, each.point.condition, samples)
+    is_whole_step(each.point.samples, each.point.condition, samples, tolerance)
   }
 
   claim every omission in result.omissions {
-    is_whole_step(omission.samples, omission.condition, samples)
+    is_whole_step(omission.samples, omission.condition, samples, tolerance)
   }
 
   // A slope comes from the nearest steps that have a usable line and are far enough away.
@@ -178,14 +223,19 @@ pub fn of_samples(samples: [Sample], tolerance: Tolerance? = none) -> Curves {
   // Nothing is left out without cause.
   claim every omission in result.omissions { is_justified(omission, result.points, tolerance) }
 
+  claim every bad in result.bad_readings {
+    is_outlier_of(bad, samples_at(bad.sample.condition(), samples), tolerance)
+  }
+
   // No sample vanishes or counts twice, even if another is just like it.
   claim every sample in samples {
     result.corrected.sum(each => each.point.samples.count_of(sample))
         + result.omissions.sum(omission => omission.samples.count_of(sample))
+        + times_blamed(sample, result.bad_readings)
       == samples.count_of(sample)
   } by {
-    copies_corrected(sample, samples, result.corrected)
-    copies_omitted(sample, samples, result.omissions)
+    copies_corrected(sample, samples, tolerance, result.corrected)
+    copies_omitted(sample, samples, tolerance, result.omissions)
   }
 
   // A negative entrance pressure is never passed over, or left out under another name.
@@ -197,7 +247,7 @@ pub fn of_samples(samples: [Sample], tolerance: Tolerance? = none) -> Curves {
     result.corrected[i - 1].point.condition < result.corrected[i].point.condition
   }
 
-  var (points, omissions) = remove_entrance_pressures(samples, tolerance)
+  var (points, omissions, bad_readings) = remove_entrance_pressures(samples, tolerance)
   points.sort_by(point => point.condition)
   prove are_distinct(points)
   prove rabinowitsch.is_in_order(points)
@@ -213,12 +263,12 @@ pub fn of_samples(samples: [Sample], tolerance: Tolerance? = none) -> Curves {
     }
 
     invariant every each in corrected {
-      is_whole_step(each.point.samples, each.point.condition, samples)
+      is_whole_step(each.point.samples, each.point.condition, samples, tolerance)
         and rabinowitsch.is_local_slope(each.slope, each.point, points)
     }
 
     invariant every omission in omissions {
-      is_whole_step(omission.samples, omission.condition, samples)
+      is_whole_step(omission.samples, omission.condition, samples, tolerance)
         and is_justified(omission, points, tolerance)
     }
 
@@ -244,5 +294,6 @@ pub fn of_samples(samples: [Sample], tolerance: Tolerance? = none) -> Curves {
   }
 
   omissions.sort_by(omission => omission.condition)
-  Curves { corrected, omissions, points: proof_only(points) }
+  bad_readings.sort_by(bad => bad.sample.condition())
+  Curves { corrected, omissions, bad_readings, points: proof_only(points) }
 }

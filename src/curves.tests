@@ -58,6 +58,34 @@ test "a step that doesn't fit is left out, and is nobody's neighbor" {
   expect curves.omissions[0].reason == :bagley(:scattered(100.0 / 9.0))
 }
 
+test "a step goes on as if its bad reading had never been taken" {
+  good = [(1, 1000), (4, 2000), (16, 4000)].flat_map(((speed, unit)) => [
+    sample(5, 3 * unit, MillimetersPerMinute(speed)),
+    sample(10, 5 * unit, MillimetersPerMinute(speed)),
+    sample(20, 9 * unit, MillimetersPerMinute(speed)),
+  ])
+
+  // With this reading, the line would have another rate and die, and a negative entrance pressure.
+  bad = sample(30, 52_000, speed: 4.01)
+  at = each(0..=9)
+  curves = of_samples(good[..at] + [bad] + good[at..], 2)
+  expect curves.bad_readings == [BadReading { sample: bad, miss: 50.0 }]
+  expect curves.corrected.size == 3 and curves.omissions.is_empty()
+  expect curves.corrected == of_samples(good).corrected
+}
+
+test "bad readings are in order, and their steps may still be left out" {
+  steps = [4, 1].map(
+    speed => [(5, 3000), (5, 3000), (5, 4000), (10, 7000)].map(((length, pressure)) => {
+      sample(Millimeters(length), pressure, MillimetersPerMinute(speed))
+    })
+  )
+  curves = of_samples(steps.flat_map(step => copy step[..]), 2)
+  expect curves.bad_readings.map(each => each.sample) == [steps[1][2], steps[0][2]]
+  expect curves.omissions.map(each => each.samples.size) == [3, 3]
+  expect curves.omissions.all(each => each.reason == :bagley(:negative_entrance(-1000.0)))
+}
+
 test "an empty batch has no points" {
   curves = of_samples([])
   expect curves.corrected.is_empty() and curves.omissions.is_empty()

@@ -90,6 +90,12 @@ fn correct_folder(folder: Path, tolerance: Tolerance?, edit dies: Calibrations) 
     }
   }
 
+  claim before io.write_stdout(_) {
+    every curves.of_samples(_, _) returned found {
+      every bad in found.bad_readings { warn(report.bad_reading(bad)) called }
+    }
+  }
+
   claim after batch.read_samples(_, _, _) failed refusal {
     any warn(message) returned _ { message.ends_with(refusal.reason) }
   }
@@ -102,7 +108,9 @@ fn correct_folder(folder: Path, tolerance: Tolerance?, edit dies: Calibrations) 
   claim (result is :complete)
     == (io.write_stdout returned _
       and not batch.read_samples failed _
-      and every curves.of_samples(_, _) returned found { found.omissions.is_empty() })
+      and every curves.of_samples(_, _) returned found {
+        found.omissions.is_empty() and found.bad_readings.is_empty()
+      })
 
   names = batch.run_names(folder) catch e { return give_up(:cant_start, e.unquoted()) }
   if names.is_empty() { return give_up(:cant_start, "the folder has no .run files") }
@@ -131,6 +139,12 @@ fn correct_folder(folder: Path, tolerance: Tolerance?, edit dies: Calibrations) 
   }
 
   found = curves.of_samples(samples, tolerance)
+  for at, bad in found.bad_readings {
+    invariant every earlier in found.bad_readings[..at] { warn(report.bad_reading(earlier)) called }
+
+    warn(report.bad_reading(bad))
+  }
+
   for at, omission in found.omissions {
     invariant every earlier in found.omissions[..at] { warn(report.omission(earlier)) called }
 
@@ -141,7 +155,8 @@ fn correct_folder(folder: Path, tolerance: Tolerance?, edit dies: Calibrations) 
     return give_up(:output_lost, "the output is incomplete: {e}")
   }
 
-  if is_complete and found.omissions.is_empty() { :complete } else { :incomplete }
+  has_every_reading = found.omissions.is_empty() and found.bad_readings.is_empty()
+  if is_complete and has_every_reading { :complete } else { :incomplete }
 }
 
 // The die table is read again after a crash, which a pipe or a device doesn't allow.

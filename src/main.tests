@@ -279,6 +279,22 @@ test "a step whose readings aren't on a line is reported with its worst miss" wi
   })
 }
 
+test "a bad reading's file is named like a run that's left out" with scenarios {
+  name = each("bubble.RUN", "two words.run", "line\nbreak.run")
+  with_two_runs(() => {
+    write_file("runs/middle.run", run_file("A10", "1 5\n4 10\n"))
+    write_file("runs/{name}", "")
+    refusal = run_command(command).stderr
+    (file, _) = refusal.cut_text(": run left out")
+
+    write_file("runs/{name}", run_file("D30", "1 13\n4 19.5\n"))
+    result = run_command("--tolerance 2 {command}")
+    expect result.exit_code == 1
+      and result.stderr
+        == "{file}: reading left out: 4 mm/min, 19.5 MPa, is 33.3333% off the line of the others\n"
+  })
+}
+
 test "it can't start with a bad tolerance" with scenarios {
   tolerance = each(" 100", " 0", " -2", " 2%", "=")
   with_two_runs(() => {

@@ -31,6 +31,14 @@ pub spec fn is_outlier(at: Int, samples: [Sample], tolerance: Tolerance) -> Bool
     and misses(samples[at], samples.without(at), tolerance)
 }
 
+// A step's samples, as if its outlier had never been taken.
+pub spec fn without_outlier(samples: [Sample], tolerance: Tolerance?) -> [Sample] {
+  limit = tolerance else return samples
+  at = range_list(0, samples.size).find_where(i => is_outlier(i, samples, limit))
+    else return samples
+  samples.without(at)
+}
+
 fn sole_suspect(samples: [Sample], sums: Sums, tolerance: Tolerance) -> Size? {
   proved require are_sums_of(sums, samples)
   claim if result is some(at) { is_sole_suspect(at, samples, tolerance) }

@@ -1,9 +1,9 @@
-// Words the results: CSV for the corrected points, and a sentence for each one that's left out.
+// Words the results: CSV for the corrected points, and a sentence for whatever is left out.
 
 import csv
 import printf
 import ./bagley
-import ./curves { Omission, Reason }
+import ./curves { BadReading, Omission, Reason }
 import ./die_table { Die, Millimeters }
 import ./rabinowitsch { Corrected }
 
@@ -107,4 +107,11 @@ pub fn omission(omission: Omission) -> Text {
   dies = serials(bagley.dies_of(omission.samples))
   place = "{condition.melt}, {millimeters(condition.bore)} mm bore, {rate}/s (dies: {dies})"
   "{place}: point left out: {explain(omission.reason)}"
+}
+
+pub fn bad_reading(bad: BadReading) -> Text {
+  speed = number(F64(bad.sample.reading.speed))
+  pressure = number(F64(bad.sample.reading.pressure) / 1e6)
+  what = "{speed} mm/min, {pressure} MPa, is {number(bad.miss)}% off the line of the others"
+  "{bad.sample.setup.name}: reading left out: {what}"
 }

@@ -2,7 +2,7 @@
 //
 //     pressure = entrance pressure + 4 * wall stress * length / bore
 
-part outliers, proofs/bagley
+part certainty, outliers, proofs/bagley
 
 import big { Integer }
 import ./die_table { Die }

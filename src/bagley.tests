@@ -186,3 +186,41 @@ test "the others' lengths may be close, but the whole step's may not" {
   expect find_outlier(close[..] + [sample(24, 10_600)], 1) == Outlier { at: 3, miss: 100.0 }
   expect find_outlier(close[..] + [sample(23.999999, 10_600)], 1) is none
 }
+
+test "two readings have no worst miss, and a perfect fit has one of zero" {
+  expect fit([sample(25, 11_000), sample(30, 13_000)]).certainty(2)
+    == Certainty { worst_miss: none, wall_stress_margin: 24.0, entrance_margin: 2620.0 }
+  expect fit([sample(5, 3000), sample(20, 9000), sample(5, 3000)]).certainty(2).worst_miss == 0.0
+}
+
+// A line is linear in its pressures, so it moves furthest when each is at one of its limits.
+test "a margin is the most that any errors within the tolerance could do" (
+  more: [(u8, u8)],
+  percent: u8,
+) {
+  tolerance = 1 + Int(percent) % 5
+  readings = more.first_items(4).map(((length, noise)) => (5 + Int(length) % 36, Int(noise)))
+    + [(5, 0), (40, 0)]
+
+  point = fit(readings.map(((length, noise)) => noisy_sample(length, noise, 100)))
+  var stress_change = 0.0, entrance_change = 0.0
+  for signs in 0..1 << readings.size {
+    moved = fit(List.filled_by(readings.size, i => {
+      error = if (signs >> i & 1) == 0 { tolerance } else { -tolerance }
+      noisy_sample(readings[i].0, readings[i].1, 100 + error)
+    }))
+
+    stress_change = max(stress_change, (moved.wall_stress / point.wall_stress - 1.0).abs())
+    entrance_change =
+      max(entrance_change, (moved.entrance_pressure - point.entrance_pressure).abs())
+  }
+
+  certainty = point.certainty(tolerances.Percent(tolerance))
+  expect certainty.wall_stress_margin.is_near(100.0 * stress_change, 1e-9)
+  expect certainty.entrance_margin.is_near(entrance_change, 1e-6)
+}
+
+// Its pressure is `percent` of a value that's near one line.
+fn noisy_sample(length: Int, noise: Int, percent: Int) -> Sample {
+  sample(Millimeters(length), (5000 + 400 * length + noise) * percent)
+}

@@ -78,8 +78,8 @@ fn correct_folder(folder: Path, tolerance: Tolerance?, edit dies: Calibrations) 
   claim io.write_stdout.calls.size <= 1
   claim before io.write_stdout(output) {
     any curves.of_samples(_, _) returned found {
-      any report.sheet(points) returned text {
-        identical(points, found.corrected) and output == text.bytes
+      any report.sheet(points, used) returned text {
+        identical(points, found.corrected) and used == tolerance and output == text.bytes
       }
     }
   }
@@ -151,7 +151,7 @@ fn correct_folder(folder: Path, tolerance: Tolerance?, edit dies: Calibrations) 
     warn(report.omission(omission))
   }
 
-  io.write_stdout(report.sheet(found.corrected)) catch e {
+  io.write_stdout(report.sheet(found.corrected, tolerance)) catch e {
     return give_up(:output_lost, "the output is incomplete: {e}")
   }
 

@@ -2,10 +2,11 @@
 
 import csv
 import printf
-import ./bagley
+import ./bagley { Point }
 import ./curves { BadReading, Omission, Reason }
 import ./die_table { Die, Millimeters }
 import ./rabinowitsch { Corrected }
+import ./tolerances { Tolerance }
 
 table Column {
   melt
@@ -17,6 +18,14 @@ table Column {
   entrance_pressure_mpa
   power_law_slope
   dies
+}
+
+// With a tolerance, these follow the others.
+table CertaintyColumn {
+  readings
+  worst_miss_pct
+  wall_stress_margin_pct
+  entrance_margin_mpa
 }
 
 fn number(value: F64) -> Text { printf.format_double(value, 'g', 6) }
@@ -41,11 +50,21 @@ fn cell(corrected: Corrected, column: Column) -> Text {
   }
 }
 
+fn certainty_cells(point: Point, tolerance: Tolerance) -> List<Text> {
+  certainty = point.certainty(tolerance)
+  CertaintyColumn.all.map(column => match column {
+    :readings => "{point.samples.size}"
+    :worst_miss_pct => if certainty.worst_miss is some(miss) { number(miss) } else { "" }
+    :wall_stress_margin_pct => number(certainty.wall_stress_margin)
+    :entrance_margin_mpa => number(certainty.entrance_margin / 1e6)
+  })
+}
+
 spec fn shows(cells: [Text], column: Column, text: Text) -> Bool {
   cells.get(Int(column)) == printf.replace_control_chars(text)
 }
 
-fn row(corrected: Corrected) -> List<Text> {
+fn row(corrected: Corrected, tolerance: Tolerance?) -> List<Text> {
   // What's proved of a point is what's under these titles, in their units.
   spec point = corrected.point
   claim shows(result, :entrance_pressure_mpa, number(point.entrance_pressure / 1e6))
@@ -53,14 +72,26 @@ fn row(corrected: Corrected) -> List<Text> {
   claim shows(result, :power_law_slope, number(corrected.slope))
   claim shows(result, :dies, serials(point.dies))
 
-  Column.all.map(column => printf.replace_control_chars(cell(corrected, column)))
+  var cells = Column.all.map(column => printf.replace_control_chars(cell(corrected, column)))
+  if tolerance is some(limit) { cells.append(certainty_cells(corrected.point, limit)) }
+  cells
 }
 
-pub fn sheet(points: [Corrected]) -> Text {
+fn titles(tolerance: Tolerance?) -> List<Text> {
+  var cells = Column.all.map(column => Text(column.name))
+  if tolerance is not none {
+    cells.append(CertaintyColumn.all.map(column => Text(column.name)))
+  }
+
+  cells
+}
+
+pub fn sheet(points: [Corrected], tolerance: Tolerance? = none) -> Text {
   // After the titles, there's a row for each point, in order.
   claim before csv.Writer.write_row(_, cells) {
     csv.Writer.write_row.calls.size == 0
-      or (points.get(csv.Writer.write_row.calls.size - 1) is some(point) and cells == row(point))
+      or (points.get(csv.Writer.write_row.calls.size - 1) is some(point)
+        and cells == row(point, tolerance))
   }
 
   claim csv.Writer.write_row.calls.size == points.size + 1
@@ -69,8 +100,8 @@ pub fn sheet(points: [Corrected]) -> Text {
   claim any csv.Writer.take_text(_) returned text { text == result }
 
   var writer = csv.Writer.for_people(',', line_ending: :lf)
-  writer.write_row(Column.all.map(column => Text(column.name)))
-  for point in points { writer.write_row(row(point)) }
+  writer.write_row(titles(tolerance))
+  for point in points { writer.write_row(row(point, tolerance)) }
   writer.take_text()
 }
 

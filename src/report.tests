@@ -21,6 +21,28 @@ test "each point is a row, in the units of its columns" {
   ]
 }
 
+test "with a tolerance, each row says how sure its point is" {
+  found = curves.of_samples(
+    [
+      sample(10, 5_000_000, speed: 1),
+      sample(20, 9_000_000, speed: 1),
+      sample(10, 10_000_000, speed: 4),
+      sample(20, 18_000_000, speed: 4),
+      sample(20, 18_000_000, speed: 4),
+    ],
+    50,
+  )
+  heading = sheet([], 50)
+  expect heading.ends_with(
+    ",dies,readings,worst_miss_pct,wall_stress_margin_pct,entrance_margin_mpa\n"
+  )
+  expect sheet(found.corrected, 50).lines() == [
+    heading.trim(),
+    "PP,1,30,37.5,100,2666.67,1,0.5,1x10 1x20,2,,175,9.5",
+    "PP,1,120,150,200,1333.33,2,0.5,1x10 1x20,3,0,175,19",
+  ]
+}
+
 test "a melt or a serial isn't run as a formula" {
   found = curves.of_samples([1, 4].flat_map(speed => [
     sample(10, 5000 * speed, MillimetersPerMinute(speed), melt: "=1+1", serial: "@A"),

@@ -10,8 +10,15 @@ FINE      1.001      10.0000006
 ROUNDED   1.0009996  20.0000004
 T1        1          10
 T2        1          10.01
+D5        1          5
+D10       1          10
+D15       1          15
+D20       1          20
+D22       1          22
+D23       1          23
 D25       1          25
 D30       1          30
+D40       1          40
 S30       1          29.999999
 
 # Entries that mustn't be used.

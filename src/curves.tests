@@ -189,13 +189,11 @@ data Cell { melt: Melt, bore: Int, speed: Speed }
 data ModelReading { melt: Melt, die: ModelDie, speed: ModelSpeed, pressure: Int }
 data ModelPoint { cell: Cell, rate: F64, stress: F64, entrance: F64, serials: Set<Text> }
 
-fn model_point(readings: [ModelReading], cell: Cell) -> ModelPoint? {
-  here = readings.filter(r => Cell { melt: r.melt, bore: r.die.bore, speed: r.speed.value } == cell)
+// The line pressure = (intercept + slope * length) / weight.
+data ModelLine { intercept: Int, slope: Int, weight: Int }
 
-  lengths = here.map(r => r.die.length)
-  if 100 * (try lengths.max()) / (try lengths.min()) < 120 { return none }
-
-  // The least-squares line is the mean of the lines through each pair, weighted by run squared.
+// The least-squares line is the mean of the lines through each pair, weighted by run squared.
+fn model_line(here: [ModelReading]) -> ModelLine {
   var weight = 0, slope = 0, intercept = 0
   for a in here {
     for b in here {
@@ -206,6 +204,54 @@ fn model_point(readings: [ModelReading], cell: Cell) -> ModelPoint? {
     }
   }
 
+  ModelLine { intercept, slope, weight }
+}
+
+fn model_misses(reading: ModelReading, line: ModelLine, tolerance: Int) -> Bool {
+  (scaled, on_line) =
+    (reading.pressure * line.weight, line.intercept + line.slope * reading.die.length)
+  not (scaled * (100 - tolerance) <= 100 * on_line <= scaled * (100 + tolerance))
+}
+
+fn model_fits(here: [ModelReading], tolerance: Int) -> Bool {
+  line = model_line(here)
+  not here.any(reading => model_misses(reading, line, tolerance))
+}
+
+fn model_has_line(here: [ModelReading]) -> Bool {
+  here.any(a => here.any(b => 100 * a.die.length / b.die.length >= 120))
+}
+
+fn model_others(here: [ModelReading], at: Int) -> List<ModelReading> { here[..at] + here[at + 1..] }
+
+// Returns the position of the reading that's left out on its own.
+fn model_blame(here: [ModelReading], tolerance: Int) -> Int? {
+  if not model_has_line(here) or model_fits(here, tolerance) { return none }
+  suspects = List.filled_by(here.size, at => at).filter(at => {
+    others = model_others(here, at)
+    Set.of(others.map(r => r.die.length)).size >= 2 and model_fits(others, tolerance)
+  })
+
+  [at] = suspects else return none
+  if model_misses(here[at], model_line(model_others(here, at)), tolerance) { at } else { none }
+}
+
+fn model_cell(r: ModelReading) -> Cell {
+  Cell { melt: r.melt, bore: r.die.bore, speed: r.speed.value }
+}
+
+fn model_point(readings: [ModelReading], cell: Cell, tolerance: Int?) -> ModelPoint? {
+  var here = readings.filter(r => model_cell(r) == cell)
+  if tolerance is some(percent) {
+    if model_blame(here, percent) is some(at) {
+      here = model_others(here, at)
+    } else if not model_fits(here, percent) {
+      return none
+    }
+  }
+
+  if not model_has_line(here) { return none }
+  ModelLine { intercept, slope, weight } = model_line(here)
   if intercept < 0 or slope <= 0 { return none }
   ModelPoint {
     cell,
@@ -219,12 +265,13 @@ fn model_point(readings: [ModelReading], cell: Cell) -> ModelPoint? {
 fn model_step(point: ModelPoint) -> F64 { (100.0 * point.rate.log10()).round() }
 
 // Returns each point that can be corrected, with its true rate.
-fn model(readings: [ModelReading]) -> List<(ModelPoint, F64)> {
+fn model(readings: [ModelReading], tolerance: Int?) -> List<(ModelPoint, F64)> {
   var corrected = List<(ModelPoint, F64)>()
   for melt in Melt.all {
     for bore in [1, 2] {
-      curve =
-        ModelSpeed.all.filter_map(s => model_point(readings, Cell { melt, bore, speed: s.value }))
+      curve = ModelSpeed.all.filter_map(
+        s => model_point(readings, Cell { melt, bore, speed: s.value }, tolerance)
+      )
       for point in curve {
         far = curve.filter(other => (model_step(other) - model_step(point)).abs() >= 8.0)
         low = far.last_where(other => other.rate < point.rate) else point
@@ -250,7 +297,25 @@ test "matches a slow model" (seed: u32, size: u8) {
     readings.push(ModelReading { melt: Melt.all[rng.below(2)], die, speed, pressure })
   }
 
-  curves = of_samples(readings.map(r => {
+  expect_model(readings, none, edit rng)
+}
+
+// Here the noise is near the tolerance, and about one reading in eight is far off.
+test "matches a slow model, with a tolerance" (seed: u32, size: u8) {
+  var rng = random.new(seed), readings = List<ModelReading>()
+  for _ in 0..Int(size) {
+    die = ModelDie.all[rng.below(ModelDie.all.size)]
+    speed = ModelSpeed.all[rng.below(ModelSpeed.all.size)]
+    percent = if rng.below(8) == 0 { 50 + rng.below(100) } else { 98 + rng.below(5) }
+    pressure = (3 + Int(speed)) * (2 + die.length / die.bore) * percent
+    readings.push(ModelReading { melt: Melt.all[rng.below(2)], die, speed, pressure })
+  }
+
+  expect_model(readings, each(1, 3, 10), edit rng)
+}
+
+fn expect_model(readings: [ModelReading], tolerance: Int?, edit rng: random.Rng) {
+  samples = readings.map(r => {
     barrel = ModelBarrel.all[rng.below(3)]
     sample(
       Millimeters(r.die.length),
@@ -261,9 +326,10 @@ test "matches a slow model" (seed: u32, size: u8) {
       r.die.name,
       barrel.diameter,
     )
-  }))
+  })
 
-  expected = model(readings)
+  curves = of_samples(samples, tolerance.map(percent => Tolerance(tolerances.Percent(percent))))
+  expected = model(readings, tolerance)
   expect curves.corrected.size == expected.size
   for i, (point, true_rate) in expected {
     actual = curves.corrected[i]
@@ -274,6 +340,17 @@ test "matches a slow model" (seed: u32, size: u8) {
     expect actual.true_rate().is_near(true_rate, true_rate * 1e-9)
   }
 
+  var blamed = List<(Text, Int)>()
+  for _, here in readings.group_by(r => model_cell(r)) {
+    if tolerance is some(percent) and model_blame(here, percent) is some(at) {
+      blamed.push((here[at].die.name, here[at].pressure))
+    }
+  }
+
+  left_out =
+    curves.bad_readings.map(bad => (bad.sample.setup.die.serial, Int(bad.sample.reading.pressure)))
+  expect left_out.sorted() == blamed.sorted()
+
   used = curves.corrected.sum(each => each.point.samples.size)
-  expect used + curves.omissions.sum(each => each.samples.size) == readings.size
+  expect used + curves.omissions.sum(each => each.samples.size) + blamed.size == readings.size
 }

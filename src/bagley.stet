@@ -94,7 +94,7 @@ pub spec fn is_problem_of(problem: Problem, samples: [Sample], tolerance: Tolera
     :close_lengths => has_two_lengths(samples) and not has_line(samples)
     :scattered(percent) => has_line(samples)
       and not has_fitting_line(samples, tolerance)
-      and is_worst_miss(percent, samples)
+      and is_worst_miss(percent, samples, line_through(samples))
     :negative_entrance(pascals) => has_negative_entrance(samples, tolerance)
       and is_quotient(pascals, entrance_numerator(samples), denominator(samples))
     :no_wall_stress => has_fitting_line(samples, tolerance)
@@ -131,32 +131,48 @@ spec fn denominator(samples: [Sample]) -> Int {
     - samples.sum(s => length_of(s)) * samples.sum(s => length_of(s))
 }
 
-// A sample's distance in pressure from the line through `samples`, times that line's denominator.
-spec fn distance(sample: Sample, samples: [Sample]) -> Int {
-  on_line = entrance_numerator(samples) + slope_numerator(samples) * length_of(sample)
-  (denominator(samples) * pressure_of(sample) - on_line).abs()
+spec data ExactLine { intercept: Int, slope: Int, divisor: Int }
+
+spec fn line_through(samples: [Sample]) -> ExactLine {
+  ExactLine {
+    intercept: entrance_numerator(samples),
+    slope: slope_numerator(samples),
+    divisor: denominator(samples),
+  }
+}
+
+// A sample's distance in pressure from a line, times that line's divisor.
+spec fn distance(sample: Sample, line: ExactLine) -> Int {
+  opaque
+
+  (line.divisor * pressure_of(sample) - line.intercept - line.slope * length_of(sample)).abs()
 }
 
 // Whether that distance is more than the tolerance, as a percentage of the sample's own pressure.
 // A tolerance's units are millionths.
-spec fn misses(sample: Sample, samples: [Sample], tolerance: Tolerance) -> Bool {
-  100 * distance(sample, samples) * 1_000_000
-    > denominator(samples) * pressure_of(sample) * tolerance.units
+spec fn misses(sample: Sample, line: ExactLine, tolerance: Tolerance) -> Bool {
+  opaque
+
+  100 * distance(sample, line) * 1_000_000 > line.divisor * pressure_of(sample) * tolerance.units
 }
 
 pub spec fn fits(samples: [Sample], tolerance: Tolerance) -> Bool {
-  every sample in samples { not misses(sample, samples, tolerance) }
+  every sample in samples { not misses(sample, line_through(samples), tolerance) }
 }
 
-pub spec fn is_miss(percent: F64, sample: Sample, samples: [Sample]) -> Bool {
-  is_quotient(percent, 100 * distance(sample, samples), denominator(samples) * pressure_of(sample))
+spec fn is_miss(percent: F64, sample: Sample, line: ExactLine) -> Bool {
+  is_quotient(percent, 100 * distance(sample, line), line.divisor * pressure_of(sample))
 }
 
-spec fn is_worst_miss(percent: F64, samples: [Sample]) -> Bool {
+spec fn misses_no_more(a: Sample, b: Sample, line: ExactLine) -> Bool {
+  opaque
+
+  distance(a, line) * pressure_of(b) <= distance(b, line) * pressure_of(a)
+}
+
+spec fn is_worst_miss(percent: F64, samples: [Sample], line: ExactLine) -> Bool {
   any worst in samples {
-    is_miss(percent, worst, samples) and every other in samples {
-      distance(other, samples) * pressure_of(worst) <= distance(worst, samples) * pressure_of(other)
-    }
+    is_miss(percent, worst, line) and every other in samples { misses_no_more(other, worst, line) }
   }
 }
 
@@ -166,6 +182,10 @@ spec fn pressure_of(sample: Sample) -> Int { sample.reading.pressure }
 // The line pressure = (intercept + slope * length) / divisor. It's exact, since with floats an
 // entrance pressure of zero would come out negative about half of the time.
 type Line { intercept: Integer, slope: Integer, divisor: Integer }
+
+spec fn Line.exact(self) -> ExactLine {
+  ExactLine { intercept: @intercept.value(), slope: @slope.value(), divisor: @divisor.value() }
+}
 
 // All that a line needs of its samples, where x is a length and y is a pressure.
 type Sums { count: Int, x: Integer, y: Integer, xx: Integer, xy: Integer }
@@ -199,18 +219,6 @@ fn Sums.of(samples: [Sample]) -> Sums {
   Sums { count: samples.size, x: sum_x, y: sum_y, xx: sum_xx, xy: sum_xy }
 }
 
-fn Sums.without(self, sample: Sample) -> Sums {
-  x = Integer.from_int(sample.setup.die.length.units)
-  y = Integer.from_int(sample.reading.pressure)
-  Sums {
-    count: @count - 1,
-    x: @x.sub(x),
-    y: @y.sub(y),
-    xx: @xx.sub(x.mul(x)),
-    xy: @xy.sub(x.mul(y)),
-  }
-}
-
 fn Sums.line(self) -> Line {
   Line {
     intercept: @y.mul(@xx).sub(@x.mul(@xy)),
@@ -220,9 +228,7 @@ fn Sums.line(self) -> Line {
 }
 
 fn least_squares(samples: [Sample]) -> Line {
-  claim result.intercept.value() == entrance_numerator(samples)
-  claim result.slope.value() == slope_numerator(samples)
-  claim result.divisor.value() == denominator(samples)
+  claim result.exact() == line_through(samples)
 
   Sums.of(samples).line()
 }
@@ -236,22 +242,29 @@ fn quotient(dividend: Integer, divisor: Integer) -> F64 {
 
 // A sample's distance in pressure from this line, times the divisor.
 fn Line.distance_to(self, sample: Sample) -> Integer {
+  claim result.value() == distance(sample, @exact())
+
   on_line = @intercept.add(@slope.mul_int(sample.setup.die.length.units))
   @divisor.mul_int(sample.reading.pressure).sub(on_line).abs()
 }
 
 fn Line.is_missed_by(self, sample: Sample, tolerance: Tolerance) -> Bool {
+  claim result == misses(sample, @exact(), tolerance)
+
   allowed = @divisor.mul_int(sample.reading.pressure).mul_int(tolerance.units)
   @distance_to(sample).mul_int(tolerances.whole).compare(allowed) > 0
 }
 
 fn Line.is_fit_by(self, samples: [Sample], tolerance: Tolerance) -> Bool {
+  claim result == every sample in samples { not misses(sample, @exact(), tolerance) }
+
   not samples.any(sample => @is_missed_by(sample, tolerance))
 }
 
 // A sample's distance from this line, as a percentage of its own pressure.
 fn Line.miss(self, sample: Sample) -> F64 {
   proved require @divisor.value() > 0
+  claim is_miss(result, sample, @exact())
 
   quotient(@distance_to(sample).mul_int(100), @divisor.mul_int(sample.reading.pressure))
 }
@@ -259,12 +272,24 @@ fn Line.miss(self, sample: Sample) -> F64 {
 fn Line.worst_miss(self, samples: [Sample]) -> F64 {
   require not samples.is_empty()
   proved require @divisor.value() > 0
+  claim is_worst_miss(result, samples, @exact())
 
   var worst = 0
   for at, sample in samples {
+    invariant 0 <= worst < samples.size
+    invariant every earlier in samples[..at] { misses_no_more(earlier, samples[worst], @exact()) }
+
     this = @distance_to(sample).mul_int(samples[worst].reading.pressure)
     that = @distance_to(samples[worst]).mul_int(sample.reading.pressure)
-    if this.compare(that) > 0 { worst = at }
+    prove (this.value() <= that.value()) == misses_no_more(sample, samples[worst], @exact())
+    if this.compare(that) > 0 {
+      prove misses_no_more(samples[worst], sample, @exact())
+      prove every earlier in samples[..at] { misses_no_more(earlier, sample, @exact()) } by {
+        misses_are_ordered(earlier, samples[worst], sample, @exact())
+      }
+
+      worst = at
+    }
   }
 
   @miss(samples[worst])

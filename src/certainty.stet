@@ -30,7 +30,10 @@ spec fn entrance_swing(samples: [Sample]) -> Int {
 
 pub fn Point.certainty(self, tolerance: Tolerance) -> Certainty {
   claim (result.worst_miss is none) == (@samples.size == 2)
-  claim if result.worst_miss is some(percent) { is_worst_miss(percent, @samples) }
+  claim if result.worst_miss is some(percent) {
+    is_worst_miss(percent, @samples, line_through(@samples))
+  }
+
   claim is_quotient(
     result.wall_stress_margin,
     100 * slope_swing(@samples) * tolerance.units,
@@ -44,7 +47,12 @@ pub fn Point.certainty(self, tolerance: Tolerance) -> Certainty {
 
   sums = Sums.of(@samples)
   var slope = zero, entrance = zero
-  for sample in @samples {
+  for at, sample in @samples {
+    invariant slope.value()
+      == @samples[..at].sum(s => slope_weight(s, @samples).abs() * pressure_of(s))
+    invariant entrance.value()
+      == @samples[..at].sum(s => entrance_weight(s, @samples).abs() * pressure_of(s))
+
     x = Integer.from_int(sample.setup.die.length.units)
     y = sample.reading.pressure
     slope = slope.add(x.mul_int(sums.count).sub(sums.x).abs().mul_int(y))
@@ -52,6 +60,7 @@ pub fn Point.certainty(self, tolerance: Tolerance) -> Certainty {
   }
 
   line = sums.line()
+  prove line.exact() == line_through(@samples)
   Certainty {
     // Two samples can't check each other.
     worst_miss: if @samples.size == 2 { none } else { line.worst_miss(@samples) },

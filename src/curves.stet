@@ -55,8 +55,17 @@ spec fn is_outlier_of(bad: BadReading, step: [Sample], tolerance: Tolerance?) ->
   tolerance is some(limit) and any at in 0..step.size {
     identical(step[at], bad.sample)
       and bagley.is_outlier(at, step, limit)
-      and bagley.is_miss(bad.miss, bad.sample, step.without(at))
+      and bagley.is_miss_from_others(bad.miss, at, step)
   }
+}
+
+spec fn is_rightly_blamed(bad: BadReading, samples: [Sample], tolerance: Tolerance?) -> Bool {
+  is_outlier_of(bad, samples_at(bad.sample.condition(), samples), tolerance)
+    and not kept_at(bad.sample.condition(), samples, tolerance).has(bad.sample)
+}
+
+spec fn copies_dropped(sample: Sample, samples: [Sample], tolerance: Tolerance?) -> Int {
+  samples.count_of(sample) - kept_at(sample.condition(), samples, tolerance).count_of(sample)
 }
 
 // Whether there's a point for each step that has a usable line, and for no other.
@@ -122,11 +131,29 @@ spec fn times_blamed(sample: Sample, bad_readings: [BadReading]) -> Int {
 // Splits a step into the samples that go on, and its bad reading if it has one.
 fn screen(step: [Sample], tolerance: Tolerance?) -> (List<Sample>, BadReading?) {
   claim identical(result.0, bagley.without_outlier(step, tolerance))
-  claim if result.1 is some(bad) { is_outlier_of(bad, step, tolerance) }
+  claim if step.size > 0 { result.0.size > 0 }
+  claim every sample in result.0 { step.has(sample) }
+  claim if result.1 is some(bad) {
+    step.has(bad.sample) and is_outlier_of(bad, step, tolerance) and not result.0.has(bad.sample)
+  }
+
+  claim every sample: Sample {
+    step.count_of(sample) - result.0.count_of(sample)
+      == if result.1 is some(bad) and identical(bad.sample, sample) { 1 } else { 0 }
+  }
 
   var kept = copy step
   limit = tolerance else return (kept, none)
   outlier = bagley.find_outlier(step, limit) else return (kept, none)
+  proof bagley.outlier_is_dropped(outlier.at, step, limit)
+  prove every sample: Sample {
+    step.count_of(sample)
+      == step.without(outlier.at).count_of(sample)
+        + if identical(step[outlier.at], sample) { 1 } else { 0 }
+  } by {
+    copies_kept(step, outlier.at, sample)
+  }
+
   bad = BadReading { sample: kept.remove(outlier.at), miss: outlier.miss }
   (kept, bad)
 }
@@ -148,6 +175,11 @@ fn remove_entrance_pressures(
 
   claim every sample in samples {
     is_reported_if_negative(sample, samples, tolerance, result.1)
+  }
+
+  claim every bad in result.2 { is_rightly_blamed(bad, samples, tolerance) }
+  claim every sample in samples {
+    times_blamed(sample, result.2) == copies_dropped(sample, samples, tolerance)
   }
 
   var points = List<Point>(), omissions = List<Omission>(), bad_readings = List<BadReading>()
@@ -184,6 +216,16 @@ fn remove_entrance_pressures(
       _rest.has(sample.condition())
         or not bagley.has_usable_line(kept_at(sample.condition(), samples, tolerance), tolerance)
         or any point in points { is_at(sample, point.condition) }
+    }
+
+    invariant every bad in bad_readings { is_rightly_blamed(bad, samples, tolerance) }
+    invariant every sample in samples {
+      times_blamed(sample, bad_readings)
+        == if _rest.has(sample.condition()) {
+          0
+        } else {
+          copies_dropped(sample, samples, tolerance)
+        }
     }
 
     (kept, outlier) = screen(group, tolerance)
@@ -223,8 +265,19 @@ pub fn of_samples(samples: [Sample], tolerance: Tolerance? = none) -> Curves {
   // Nothing is left out without cause.
   claim every omission in result.omissions { is_justified(omission, result.points, tolerance) }
 
+  // A reading is only left out on its own if it's its step's sole suspect, and misses the others.
   claim every bad in result.bad_readings {
     is_outlier_of(bad, samples_at(bad.sample.condition(), samples), tolerance)
+  }
+
+  // No point rests on a reading that's off its line, or that's said to be left out.
+  claim if tolerance is some(limit) {
+    every each in result.corrected { bagley.fits(each.point.samples, limit) }
+  }
+
+  claim every bad in result.bad_readings {
+    (every each in result.corrected { not each.point.samples.has(bad.sample) })
+      and every point in result.points { not point.samples.has(bad.sample) }
   }
 
   // No sample vanishes or counts twice, even if another is just like it.
@@ -265,6 +318,7 @@ pub fn of_samples(samples: [Sample], tolerance: Tolerance? = none) -> Curves {
     invariant every each in corrected {
       is_whole_step(each.point.samples, each.point.condition, samples, tolerance)
         and rabinowitsch.is_local_slope(each.slope, each.point, points)
+        and bagley.has_usable_line(each.point.samples, tolerance)
     }
 
     invariant every omission in omissions {
@@ -295,5 +349,10 @@ pub fn of_samples(samples: [Sample], tolerance: Tolerance? = none) -> Curves {
 
   omissions.sort_by(omission => omission.condition)
   bad_readings.sort_by(bad => bad.sample.condition())
+  prove every bad in bad_readings { is_rightly_blamed(bad, samples, tolerance) }
+  prove every sample in samples {
+    times_blamed(sample, bad_readings) == copies_dropped(sample, samples, tolerance)
+  }
+
   Curves { corrected, omissions, bad_readings, points: proof_only(points) }
 }

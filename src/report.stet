@@ -51,6 +51,12 @@ fn cell(corrected: Corrected, column: Column) -> Text {
 }
 
 fn certainty_cells(point: Point, tolerance: Tolerance) -> List<Text> {
+  spec sure = point.certainty(tolerance)
+  claim result.size == 4 and result[0] == "{point.samples.size}"
+  claim if sure.worst_miss is some(miss) { result[1] == number(miss) } else { result[1] == "" }
+  claim result[2] == number(sure.wall_stress_margin)
+  claim result[3] == number(sure.entrance_margin / 1e6)
+
   certainty = point.certainty(tolerance)
   CertaintyColumn.all.map(column => match column {
     :readings => "{point.samples.size}"
@@ -71,6 +77,11 @@ fn row(corrected: Corrected, tolerance: Tolerance?) -> List<Text> {
   claim shows(result, :wall_stress_kpa, number(point.wall_stress / 1e3))
   claim shows(result, :power_law_slope, number(corrected.slope))
   claim shows(result, :dies, serials(point.dies))
+  claim if tolerance is some(limit) {
+    result.size == 13 and result[9..] == certainty_cells(point, limit)
+  } else {
+    result.size == 9
+  }
 
   var cells = Column.all.map(column => printf.replace_control_chars(cell(corrected, column)))
   if tolerance is some(limit) { cells.append(certainty_cells(corrected.point, limit)) }
@@ -141,6 +152,9 @@ pub fn omission(omission: Omission) -> Text {
 }
 
 pub fn bad_reading(bad: BadReading) -> Text {
+  claim result.starts_with("{bad.sample.setup.name}: reading left out: ")
+  claim result.ends_with("is {number(bad.miss)}% off the line of the others")
+
   speed = number(F64(bad.sample.reading.speed))
   pressure = number(F64(bad.sample.reading.pressure) / 1e6)
   what = "{speed} mm/min, {pressure} MPa, is {number(bad.miss)}% off the line of the others"

@@ -206,6 +206,8 @@ fn Sums.of(samples: [Sample]) -> Sums {
     invariant sum_x.value() == samples[..at].sum(s => length_of(s))
     invariant sum_y.value() == samples[..at].sum(s => pressure_of(s))
     invariant sum_xx.value() == samples[..at].sum(s => length_of(s) * length_of(s))
+
+    // The prover can find this one, but a reader would miss it.
     invariant sum_xy.value() == samples[..at].sum(s => length_of(s) * pressure_of(s))
 
     x = Integer.from_int(sample.setup.die.length.units)
@@ -276,14 +278,11 @@ fn Line.worst_miss(self, samples: [Sample]) -> F64 {
 
   var worst = 0
   for at, sample in samples {
-    invariant 0 <= worst < samples.size
     invariant every earlier in samples[..at] { misses_no_more(earlier, samples[worst], @exact()) }
 
     this = @distance_to(sample).mul_int(samples[worst].reading.pressure)
     that = @distance_to(samples[worst]).mul_int(sample.reading.pressure)
-    prove (this.value() <= that.value()) == misses_no_more(sample, samples[worst], @exact())
     if this.compare(that) > 0 {
-      prove misses_no_more(samples[worst], sample, @exact())
       prove every earlier in samples[..at] { misses_no_more(earlier, sample, @exact()) } by {
         misses_are_ordered(earlier, samples[worst], sample, @exact())
       }

@@ -146,13 +146,6 @@ fn screen(step: [Sample], tolerance: Tolerance?) -> (List<Sample>, BadReading?) 
   limit = tolerance else return (kept, none)
   outlier = bagley.find_outlier(step, limit) else return (kept, none)
   proof bagley.outlier_is_dropped(outlier.at, step, limit)
-  prove every sample: Sample {
-    step.count_of(sample)
-      == step.without(outlier.at).count_of(sample)
-        + if identical(step[outlier.at], sample) { 1 } else { 0 }
-  } by {
-    copies_kept(step, outlier.at, sample)
-  }
 
   bad = BadReading { sample: kept.remove(outlier.at), miss: outlier.miss }
   (kept, bad)

@@ -77,13 +77,11 @@ fn sole_suspect(samples: [Sample], sums: Sums, tolerance: Tolerance) -> Size? {
   // of the whole step for each of its samples.
   var suspect: Size? = none, misfits = List<Size>()
   for at in 0..samples.size {
-    invariant every other in misfits { other < samples.size }
     invariant if suspect is some(found) { found < at and is_suspect(found, samples, tolerance) }
     invariant every earlier in 0..at {
       if is_suspect(earlier, samples, tolerance) { suspect == earlier }
     }
 
-    proof others_fit(samples, at, tolerance)
     line = line_of_others(samples, sums, at)
     if line.divisor.is_zero() { continue }
     if misfits.any(other => other != at and line.is_missed_by(samples[other], tolerance)) {

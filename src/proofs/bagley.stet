@@ -64,24 +64,6 @@ proof fn denominator_is_positive(samples: [Sample]) {
 proof fn misses_are_ordered(a: Sample, b: Sample, c: Sample, line: ExactLine) {
   require misses_no_more(a, b, line), misses_no_more(b, c, line)
   claim misses_no_more(a, c, line)
-
-  fractions_are_ordered(
-    distance(a, line),
-    pressure_of(a),
-    distance(b, line),
-    pressure_of(b),
-    distance(c, line),
-    pressure_of(c),
-  )
-}
-
-// If a / p <= b / q <= c / r, then a / p <= c / r.
-proof fn fractions_are_ordered(a: Int, p: Int, b: Int, q: Int, c: Int, r: Int) {
-  require p > 0, q > 0, r > 0, a * q <= b * p, b * r <= c * q
-  claim a * r <= c * p
-
-  prove a * q * r <= b * p * r
-  prove b * r * p <= c * q * p
 }
 
 // What's left of a step's sums gives the line of the others.
@@ -95,28 +77,6 @@ proof fn sums_without(samples: [Sample], at: Int) {
     == samples.sum(s => length_of(s) * length_of(s)) - x * x
   claim others.sum(s => length_of(s) * pressure_of(s))
     == samples.sum(s => length_of(s) * pressure_of(s)) - x * y
-
-  sum_without(samples, at, s => length_of(s))
-  sum_without(samples, at, s => pressure_of(s))
-  sum_without(samples, at, s => length_of(s) * length_of(s))
-  sum_without(samples, at, s => length_of(s) * pressure_of(s))
-}
-
-proof fn others_fit(samples: [Sample], at: Int, tolerance: Tolerance) {
-  require 0 <= at < samples.size
-
-  spec others = samples.without(at)
-  claim fits(others, tolerance) == every i in 0..samples.size {
-    i == at or not misses(samples[i], line_through(others), tolerance)
-  }
-
-  prove every i in 0..samples.size {
-    i == at or identical(samples[i], others[if i < at { i } else { i - 1 }])
-  }
-
-  prove every i in 0..others.size {
-    identical(others[i], samples[if i < at { i } else { i + 1 }])
-  }
 }
 
 // An outlier misses the line that the others fit, so none of them is a copy of it.

@@ -39,15 +39,3 @@ proof fn copies_omitted(
     copies_omitted(sample, samples, tolerance, omissions[..omissions.size - 1])
   }
 }
-
-proof fn copies_kept(step: [Sample], at: Int, sample: Sample) {
-  require 0 <= at < step.size
-  claim step.count_of(sample)
-    == step.without(at).count_of(sample) + if identical(step[at], sample) { 1 } else { 0 }
-
-  prove identical(step, step[..at] + [step[at]] + step[at + 1..])
-
-  count_of_concat(step[..at] + [step[at]], step[at + 1..], sample)
-  count_of_concat(step[..at], [step[at]], sample)
-  count_of_concat(step[..at], step[at + 1..], sample)
-}

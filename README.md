@@ -11,9 +11,37 @@ That prints CSV, with a curve for each melt and bore:
     LDPE 190 C,1,300,384.23,112.179,291.957,2.075,0.471016,D-105 D-110 D-120
     LDPE 190 C,1,1500,1961.45,230.821,117.679,4.645,0.448326,D-105 D-110 D-120
 
-Each run or point that's left out, such as one with a negative entrance pressure, is reported on standard error in a line that starts with `capillary:`. If the library crashes or returns an impossible die, there's a stack trace too, and the batch goes on without that run.
+Each run, reading or point that's left out, such as one with a negative entrance pressure, is reported on standard error in a line that starts with `capillary:`. If the library crashes or returns an impossible die, there's a stack trace too, and the batch goes on without that run.
 
 It exits with 0 if nothing was left out, 1 if something was, 2 if it couldn't start, and 3 if the output was lost.
+
+## Checking the readings
+`--tolerance T` says how far a good pressure may be off, in percent. It has to be above 0 and below 100.
+
+    out/capillary --dies example/dies.txt --tolerance 2 example/runs
+
+A reading's miss is its distance in pressure from a line, as a percentage of its own pressure. A step's readings fit if none misses their least-squares line by more than T. If they don't fit, a reading is a suspect if the others have two different lengths and fit their own line.
+- If there's just one suspect, and it misses that line by more than T, it's left out, and the step goes on as if it had never been taken:
+
+      capillary: D30.run: reading left out: 8 mm/min, 19.5 MPa, is 33.3333% off the line of the others
+
+- Otherwise the whole step is left out and reported, with its worst miss.
+
+Four more columns then follow `dies`, about the readings that the point used:
+
+| Column | What it says | In the example's first row |
+|-|-|-|
+| `readings` | How many there are. | 3 |
+| `worst_miss_pct` | Their largest miss. It's empty if there are only two. | 0.0732601 |
+| `wall_stress_margin_pct` | The most that the wall stress could change, in percent, if each pressure were off by up to T. | 5.03312 |
+| `entrance_margin_mpa` | The same for the entrance pressure, in MPa. | 0.1185 |
+
+A wide margin leaves nothing out. Keep in mind that:
+- Blaming a reading takes at least four at a step. With three, a bad one can cost the whole step, and with two it goes unnoticed.
+- Several bad readings can mislead: they may fit each other, and get a good one blamed.
+- The margins cover only errors in pressure, and not those in a die's size, a speed or the temperature.
+- If a step has just two lengths, and only one reading at one of them, the line goes through that reading. Nothing checks it, however small the worst miss is.
+- The line shares out an error among the readings, so ones that are each within T of the truth can still miss it by more. That's likeliest on the shortest die.
 
 ## Input
 The die table has a serial, a bore and a length on each line:
@@ -49,29 +77,33 @@ When you set up a batch, keep in mind that:
 The proofs are about a batch that finishes. They don't rule out a panic, or running out of memory.
 
 **Proved, from a run's file to its readings:**
-- Every `.run` file in the folder is tried, however many others are refused. An accepted run has the header that its file gives, and a reading for each other line that isn't blank or a comment. Turning a line's text into numbers is only tested, and so is accepting a well-formed file.
+- Every `.run` file in the folder is tried, however many others are refused. An accepted run has its file's name, the header that the file gives, and a reading for each other line that isn't blank or a comment. Turning a line's text into numbers is only tested, and so is accepting a well-formed file.
 - A run's die is the one that the library returned for the serial in its header, and a serial stands for one die throughout a batch. That the library's answer is what the table's file says is only tested.
 - A run that can be read, and whose die is found, is used exactly when its header agrees with the calibration about the serial and the bore.
 - A reading's apparent shear rate is 8 × piston speed × barrel² / bore³, worked out in floats, and its step is 100 log10 of that, rounded. The size of the rounding error is only tested.
 
 **Proved, of each corrected point:**
-- It's built from all the accepted readings of one melt, bore and step, and from no others.
+- It's built from all the accepted readings of one melt, bore and step, and from no others. The only one that it may lack is one that's left out on its own.
+- With a tolerance, none of the readings that it used misses their line by more than that, compared exactly.
 - Those come from at least two dies with different serials, and the longest is at least 1.2 times as long as the shortest. Each has the point's bore, which is positive, and is longer than that bore. The point's list of dies has all of those that it used, and no others.
 - Its entrance pressure and wall stress are those of the exact least-squares line through those readings, whose intercept isn't negative. The last division, which gives a float, is left to Stet's library and only tested.
 - Its slope is that of log stress against log rate, between the nearest steps on either side that have its melt and bore and a usable line, and are at least 8 steps from its own. If one side has none, the point stands in for it. The two steps are at least 8 apart, and the slope, which is worked out in floats, is at least 0.05.
+- Its worst miss is the largest of its readings' misses, and is missing just when there are two readings. Its margins follow their formulas, exactly up to the last division. That those formulas give the most that a value could change is only tested.
 
 **Proved, of what's left out:**
-- Every reading of an accepted run is in exactly one corrected point or omission. Identical readings each count.
+- Every reading of an accepted run is in exactly one corrected point or omission, or is left out on its own. Identical readings each count.
+- A reading is left out on its own exactly when its step's lengths are far enough apart, the step doesn't fit, and it's the sole suspect and misses the others' line by more than the tolerance. It's then in no point, whether printed or only a neighbor, and its report gives its run's name and that miss.
 - A step is only left out for a reason that's true of it.
-- A step whose line has a negative entrance pressure is always left out for that reason, and its report gives the value. A step whose dies' lengths are too close has no line.
+- A step whose line has a negative entrance pressure is always left out for that reason, and its report gives the value. A step whose dies' lengths are too close, or whose readings don't fit, has no line.
+- The report on a step that doesn't fit gives its worst miss.
 - The report on a point that's too flat gives its slope.
 
 **Proved, of the output:**
-- The CSV writer gets one row for each corrected point, with that point's entrance pressure, wall stress, slope and dies in their columns. What it returns is what's printed.
-- The reason for each refused run, and the report on each omission, is passed to the function that logs a line. The batch counts as complete exactly when nothing was left out and the output was written.
+- The CSV writer gets one row for each corrected point, with that point's entrance pressure, wall stress, slope and dies in their columns. With a tolerance, its count of readings, worst miss and margins follow them, and without one nothing does. What it returns is what's printed.
+- The reason for each refused run, and the report on each omission and on each reading that's left out, is passed to the function that logs a line. The batch counts as complete exactly when nothing was left out and the output was written.
 
 **Checked as it runs:** each die that the library returns has a positive bore and is longer than its bore, which the proof about a point's dies rests on. A point's entrance pressure is also checked not to be negative once it's a float.
 
-**Only tested,** besides what's named above: the C library, and recovering from its crashes; a point's mean rate, true rate and viscosity; the titles, the other columns and the order of the rows; formatting numbers and lists of dies; the wording of other reports; and the exit codes. The corrected values are compared with a slow model and with the exact flow of power-law melts, both with several barrels.
+**Only tested,** besides what's named above: the C library, and recovering from its crashes; reading the tolerance from the command line; a point's mean rate, true rate and viscosity; the titles, the other columns and the order of the rows; formatting numbers and lists of dies; the speed and the pressure in a reading's report, and the wording of other reports; and the exit codes. The corrected values are compared with a slow model, with and without a tolerance, and with the exact flow of power-law melts, both with several barrels.
 
-A batch is held in memory. One of 120,000 runs and 2.4 million readings, with 400 crashes, took 12 seconds and 750 MB. Each run on a damaged entry crashes the library again, which takes 10 ms or more.
+A batch is held in memory. One of 120,000 runs and 2.4 million readings, with 400 crashes, took 12 seconds and 750 MB. Each run on a damaged entry crashes the library again, which takes 10 ms or more. A tolerance adds about 3 seconds to such a batch, and no memory to speak of.

@@ -1,19 +1,20 @@
 # Notes
 
 ## Open questions
-None.
+- What should a `--length` that isn't longer than its die's bore do? The ticket takes any length above zero, but rule 5 forbids such a die. For now the rule wins: the die's runs are left out and reported, so is the unused length, and the exit code is 1. The table's length isn't used in its place.
 
 ## Rules that must always hold
 1. Every corrected point comes from at least two dies of one bore, of which the longest is at least 1.2 times as long as the shortest, and names exactly the dies that it came from.
 2. A die is never used for a run whose header disagrees with the die's calibration about the serial or the bore.
 3. Readings are only combined if they are of the same melt, and their apparent shear rates round to the same step of the grid.
 4. A negative entrance pressure is reported, and is never applied.
-5. A die is never used unless its bore is positive and its length is longer than its bore.
+5. A die is never used unless its bore is positive and its length is longer than its bore. That goes for the table's length, and for one that's given in its place.
 6. A crash of the die-table library costs only the run that was being looked up. The rest of the batch is still corrected.
 7. No reading vanishes: it's part of a printed point, or I'm told a true reason why not.
 8. Every printed slope is at least 0.05, and is taken between steps that are at least 8 apart.
 9. With a tolerance, no printed point uses a reading that misses its line by more than the tolerance.
 10. A reading is only left out on its own if it's its step's sole suspect, and then nothing of it reaches any point.
+11. If a die's length is given, nothing of the table's length for it reaches any point, and no other die's length changes.
 
 ## Other rules
 - Runs from different barrels are combined, by their apparent rates and not their piston speeds.
@@ -35,5 +36,8 @@ None.
 - The library aborts when it's asked for a damaged entry, which is one that isn't a serial and two numbers. Other entries still work.
 - The die table has to be an ordinary file and not a pipe, since it's read again after a crash.
 - A die keeps its first calibration for the whole batch, even if the table is edited and then reloaded after a crash. If the table can't be reloaded, runs on dies that haven't been looked up yet are left out and reported.
+- A given length rescues no run. One whose die is missing, listed twice, damaged or impossible in the table, or whose header disagrees with it, is left out for that reason, whatever length is given.
+- A given length is rounded to six places, and it's the rounded value that has to be above zero and longer than the bore. Serials that differ in case are different serials, so giving both isn't giving one twice.
+- A given length counts as used once a run on its die is accepted, even if all of that run's readings are then left out.
 - Rows are sorted by melt, bore and rate, and a point's dies by length. A melt or serial that a spreadsheet would run as a formula gets a `'` before it.
-- Reports on runs come first, then those on single readings, and then those on points. The last two are each sorted like the rows.
+- Reports on runs come first, then those on unused lengths in the order of the options, then those on single readings, and then those on points. The last two are each sorted like the rows.

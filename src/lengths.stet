@@ -1,0 +1,26 @@
+// The lengths that are given for reground dies, in place of the die table's.
+
+import ./die_table { Millimeters }
+import ./runs
+
+// Each serial's length, in the order that they were given.
+pub type Lengths = Map<Text, Millimeters>
+
+// Reads SERIAL=L. A serial may have an `=` of its own.
+fn parse_one(text: Str) -> (Str, Millimeters)? {
+  (serial, some(number)) = text.cut_last('=') else return none
+  if serial.is_empty() { return none }
+  (serial, Millimeters.units(try runs.parse_millionths(number)))
+}
+
+// Returns none if one of them is bad, or if a serial is given twice.
+pub fn parse(texts: [Text]) -> Lengths? {
+  var lengths: Lengths = Map()
+  for text in texts {
+    (serial, length) = try parse_one(text)
+    if lengths.has(serial) { return none }
+    lengths[serial] = length
+  }
+
+  lengths
+}

@@ -3,6 +3,7 @@
 import io
 import ./calibrations { Calibrations, was_looked_up }
 import ./die_table { Die }
+import ./lengths { Lengths, is_as_given }
 import ./report { millimeters }
 import ./runs { Header, Run }
 import ./samples { Sample }
@@ -43,13 +44,23 @@ fn explain_mismatch(mismatch: samples.Mismatch, header: Header) -> Text {
       claimed = "its header gives die {header.serial} a bore of {millimeters(header.bore)} mm"
       "{claimed}, but the calibration says {millimeters(listed)} mm"
     }
+    :too_short(length) => {
+      given = "die {header.serial} is given a length of {millimeters(length)} mm"
+      "{given}, which isn't longer than its bore of {millimeters(header.bore)} mm"
+    }
   }
 }
 
-// Whether these are all of a run's readings, in order, on the die that's known by its serial.
-spec fn are_samples_of(samples: [Sample], run: Run, known: Map<Text, Die>) -> Bool {
+// Whether a sample is on the die that's known by its serial, with any length that's given for it.
+pub spec fn is_on_its_die(sample: Sample, known: Map<Text, Die>, given: Lengths) -> Bool {
+  known.get(sample.setup.header.serial) is some(listed)
+    and is_as_given(sample.setup.die, listed, given)
+}
+
+// Whether these are all of a run's readings, in order, on its die.
+spec fn are_samples_of(samples: [Sample], run: Run, known: Map<Text, Die>, given: Lengths) -> Bool {
   samples.map(sample => sample.reading) == run.readings and every sample in samples {
-    sample.setup.header == run.header and known.get(run.header.serial) == sample.setup.die
+    sample.setup.header == run.header and is_on_its_die(sample, known, given)
   }
 }
 
@@ -57,25 +68,39 @@ spec fn agrees(header: Header, known: Map<Text, Die>) -> Bool {
   known.get(header.serial) is some(die) and die.serial == header.serial and die.bore == header.bore
 }
 
-pub fn read_samples(file: Path, name: Str, edit dies: Calibrations) -> List<Sample> {
+spec fn is_given_too_short(header: Header, given: Lengths) -> Bool {
+  given.get(header.serial) is some(length) and length <= header.bore
+}
+
+pub fn read_samples(
+  file: Path,
+  name: Str,
+  given: Lengths,
+  edit dies: Calibrations,
+) -> List<Sample> {
   claim if succeeds {
     every sample in result { sample.setup.name == name }
   }
 
   claim if succeeds {
     any io.read_text(path, _) returned text {
-      path == file and runs.parse(text) returns run and are_samples_of(result, run, dies.known)
+      path == file
+        and runs.parse(text) returns run
+        and are_samples_of(result, run, dies.known, given)
     }
   }
 
-  // A run that can be read is accepted, unless it has no die or disagrees with it.
+  // A run that can be read is accepted, unless it has no die or disagrees with it, or the die is
+  // given a length that's too short.
   claim io.read_text(file, _) called
   claim after io.read_text(_, _) returned text {
     if runs.parse(text) returns run { Calibrations.find(serial: run.header.serial) called }
   }
 
   claim every io.read_text(_, _) returned text {
-    if runs.parse(text) returns run { succeeds == agrees(run.header, dies.known) }
+    if runs.parse(text) returns run {
+      succeeds == (agrees(run.header, dies.known) and not is_given_too_short(run.header, given))
+    }
   }
 
   claim every serial, die in old dies.known { dies.known.get(serial) == die }
@@ -87,7 +112,7 @@ pub fn read_samples(file: Path, name: Str, edit dies: Calibrations) -> List<Samp
   run = runs.parse(text) catch e { fail Refusal { reason: e.message() } }
   serial = run.header.serial
   die = dies.find(serial) catch e { fail Refusal { reason: explain_lookup(e, serial) } }
-  samples.of_run(name, run, die) catch e {
+  samples.of_run(name, run, die, given) catch e {
     fail Refusal { reason: explain_mismatch(e, run.header) }
   }
 }

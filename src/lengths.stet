@@ -1,10 +1,17 @@
 // The lengths that are given for reground dies, in place of the die table's.
 
-import ./die_table { Millimeters }
+import ./die_table { Die, Millimeters }
 import ./runs
 
 // Each serial's length, in the order that they were given.
 pub type Lengths = Map<Text, Millimeters>
+
+// Whether `die` is the table's die, with the length that's given for it if there is one.
+pub spec fn is_as_given(die: Die, listed: Die, given: Lengths) -> Bool {
+  die.serial == listed.serial
+    and die.bore == listed.bore
+    and die.length == (given.get(listed.serial) else listed.length)
+}
 
 // Reads SERIAL=L. A serial may have an `=` of its own.
 fn parse_one(text: Str) -> (Str, Millimeters)? {

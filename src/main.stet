@@ -1,4 +1,4 @@
-// capillary --dies TABLE [--tolerance T] FOLDER
+// capillary --dies TABLE [--tolerance T] [--length SERIAL=L]... FOLDER
 //
 // Prints the true flow curves for a folder of runs, and logs whatever it has to leave out.
 import cli
@@ -8,13 +8,23 @@ import system
 import ./batch
 import ./calibrations { Calibrations, was_looked_up }
 import ./curves
+import ./die_table { Die }
+import ./lengths { Lengths, is_as_given }
 import ./report
 import ./samples { Sample }
 import ./tolerances { Tolerance }
 
-// A sample's die is the one that the library returned for the serial in its run's header.
+// A sample's die is the one that the library returned for the serial in its run's header. It has
+// the length that's given for that serial, or the library's if there's none.
 claim before curves.of_samples(samples, _) {
-  every sample in samples { was_looked_up(sample.setup.header.serial, sample.setup.die) }
+  any lengths.parse(_) returned parsed {
+    parsed is some(given) and every sample in samples {
+      any listed: Die {
+        was_looked_up(sample.setup.header.serial, listed)
+          and is_as_given(sample.setup.die, listed, given)
+      }
+    }
+  }
 }
 
 // A serial stands for one die throughout the batch.
@@ -29,12 +39,16 @@ claim before curves.of_samples(samples, _) {
 // Applies the Bagley and Rabinowitsch corrections to the .run files in FOLDER, and prints CSV.
 data Options {
   folder: cli.File,
-  dies: cli.File,    // the file of die calibrations
-  tolerance: Text?,  // how far a good pressure may be off, in percent
+  dies: cli.File,              // the file of die calibrations
+  tolerance: Text?,            // how far a good pressure may be off, in percent
+  lengths: List<cli.AnyText>,  // use L mm as a reground die's length, in place of the table's
 }
 
 Options is cli.Cli {
-  folder as "FOLDER", dies as "--dies TABLE", tolerance as "--tolerance T"
+  folder as "FOLDER",
+  dies as "--dies TABLE",
+  tolerance as "--tolerance T",
+  lengths as "--length SERIAL=L"
 }
 
 table Exit    | code: u8 {
@@ -55,7 +69,12 @@ fn give_up(exit: Exit, message: Str) -> Exit {
   exit
 }
 
-fn correct_folder(folder: Path, tolerance: Tolerance?, edit dies: Calibrations) -> Exit {
+fn correct_folder(
+  folder: Path,
+  tolerance: Tolerance?,
+  given: Lengths,
+  edit dies: Calibrations,
+) -> Exit {
   proved require dies.known.is_empty()
 
   // The curves are made from all the samples of the accepted runs, and from nothing else.
@@ -96,7 +115,7 @@ fn correct_folder(folder: Path, tolerance: Tolerance?, edit dies: Calibrations) 
     }
   }
 
-  claim after batch.read_samples(_, _, _) failed refusal {
+  claim after batch.read_samples(_, _, _, _) failed refusal {
     any warn(message) returned _ { message.ends_with(refusal.reason) }
   }
 
@@ -125,11 +144,10 @@ fn correct_folder(folder: Path, tolerance: Tolerance?, edit dies: Calibrations) 
     }
 
     invariant every serial, die in dies.known { was_looked_up(serial, die) }
-    invariant every sample in samples {
-      dies.known.get(sample.setup.header.serial) == sample.setup.die
-    }
+    invariant every sample in samples { batch.is_on_its_die(sample, dies.known, given) }
 
-    run_samples = batch.read_samples(batch.run_path(folder, name), name, edit dies) catch refusal {
+    file = batch.run_path(folder, name)
+    run_samples = batch.read_samples(file, name, given, edit dies) catch refusal {
       warn("{name}: run left out: {refusal.reason}")
       is_complete = false
       continue
@@ -173,6 +191,11 @@ fn main() -> u8 {
     return give_up(:cant_start, "bad tolerance: it has to be a number above 0 and below 100").code
   }
 
+  given = lengths.parse(options.lengths.map(option => option.text())) else {
+    rule = "it has to be SERIAL=L, where L is a number above 0, and given once for a die"
+    return give_up(:cant_start, "bad length: {rule}").code
+  }
+
   if is_stream(options.dies.path()) {
     return give_up(:cant_start, "can't load the die table: it has to be an ordinary file").code
   }
@@ -181,5 +204,5 @@ fn main() -> u8 {
     return give_up(:cant_start, "can't load the die table: {e.message}").code
   }
 
-  correct_folder(options.folder.path(), tolerance, edit dies).code
+  correct_folder(options.folder.path(), tolerance, given, edit dies).code
 }

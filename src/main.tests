@@ -35,12 +35,19 @@ fn expect_batch(runs: [Text], rows: [Str], reports: [Str]) {
   expect_named_batch(List.filled_by(runs.size, at => ("{at}", runs[at])), none, rows, reports)
 }
 
-fn expect_named_batch(runs: [(Text, Text)], tolerance: Str?, rows: [Str], reports: [Str]) {
-  option = if tolerance is some(percent) { "--tolerance {percent} " } else { "" }
+fn expect_named_batch(
+  runs: [(Text, Text)],
+  tolerance: Str?,
+  rows: [Str],
+  reports: [Str],
+  lengths: [Str] = [],
+) {
+  var options = if tolerance is some(percent) { "--tolerance {percent} " } else { "" }
+  for length in lengths { options.add("--length {length} ") }
   heading = if tolerance is none { titles } else { "{titles.trim()},{certainty_titles}" }
   scenarios.run(main, autostart: false, () => {
     for (name, run) in runs { write_file("runs/{name}.run", run) }
-    expect run_command("{option}{command}") == CommandResult {
+    expect run_command("{options}{command}") == CommandResult {
       exit_code: if reports.is_empty() { 0 } else { 1 },
       stdout: heading + rows.map(row => "{row}\n").join(""),
       stderr: reports.map(line => "capillary: {line}\n").join(""),
@@ -445,6 +452,99 @@ test "a bad reading's file is named like a run that's left out" with scenarios {
     expect result.exit_code == 1
       and result.stderr
         == "{file}: reading left out: 4 mm/min, 19.5 MPa, is 33.3333% off the line of the others\n"
+  })
+}
+
+// A run of PE, in a file that's named for its die.
+fn pe_run(serial: Str, readings: Str) -> (Text, Text) {
+  (serial, run_file(serial, readings, bore: "1", melt: "PE"))
+}
+
+fn pe_curve(dies: Str) -> List<Text> {
+  ["PE,1,60,75,100,1333.33,1,0.5,{dies}", "PE,1,240,300,200,666.667,2,0.5,{dies}"]
+}
+
+test "a reground die is used with the length that's given for it" with scenarios {
+  expect_named_batch(
+    [pe_run("D5", "2 3\n8 6\n"), pe_run("D10", "2 5\n8 10\n"), pe_run("D20", "2 8.2\n8 16.4\n")],
+    tolerance: none,
+    rows: pe_curve("D5 D10 D20"),
+    reports: [],
+    lengths: ["D20=18"],
+  )
+}
+
+test "a point's dies are in the order of their given lengths" with scenarios {
+  expect_named_batch(
+    [
+      pe_run("D5", "2 3\n8 6\n"),
+      pe_run("D10", "2 5\n8 10\n"),
+      pe_run("D20", "2 4.2\n8 8.4\n"),
+      pe_run("D30", "2 12\n8 24\n"),
+    ],
+    tolerance: none,
+    rows: pe_curve("D5 D20 D10 D30"),
+    reports: [],
+    lengths: ["D30=27.5", "D20=8"],
+  )
+}
+
+test "the limits on lengths go by the given one" with scenarios {
+  (length, reason) = each(
+    ("D20=11.9", "its dies' lengths are too close"),
+    ("D20=10", "it needs two dies of different lengths"),
+  )
+  expect_named_batch(
+    [pe_run("D10", "2 5\n8 10\n"), pe_run("D20", "2 5.76\n8 11.52\n")],
+    tolerance: none,
+    rows: [],
+    reports: [
+      "PE, 1 mm bore, 60/s (dies: D10 D20): point left out: {reason}",
+      "PE, 1 mm bore, 240/s (dies: D10 D20): point left out: {reason}",
+    ],
+    lengths: [length],
+  )
+}
+
+test "the fit and the margins go by the given length" with scenarios {
+  expect_named_batch(
+    [
+      pe_run("D5", "2 3\n8 6\n"),
+      pe_run("D10", "2 5\n8 10\n"),
+      pe_run("D20", "2 9\n8 18\n"),
+      pe_run("D30", "2 11\n8 22\n"),
+    ],
+    tolerance: "2",
+    rows: [
+      "PE,1,60,75,100,1333.33,1,0.5,D5 D10 D20 D30,4,0,4.2,0.192",
+      "PE,1,240,300,200,666.667,2,0.5,D5 D10 D20 D30,4,0,4.2,0.384",
+    ],
+    reports: [],
+    lengths: ["D30=25"],
+  )
+}
+
+test "every run on a reground die has its length, and its twin keeps the table's" with scenarios {
+  expect_named_batch(
+    [
+      ("first", run_file("A10", "2 3\n", melt: "PE")),
+      ("second", run_file("A10", "8 6\n", melt: "PE")),
+      pe_run("TWIN10", "2 5\n8 10\n"),
+    ],
+    tolerance: none,
+    rows: pe_curve("A10 TWIN10"),
+    reports: [],
+    lengths: ["A10=5"],
+  )
+}
+
+test "it can't start with a bad length" with scenarios {
+  length = each("D20=18mm", "D20=18 --length D20=18", "D20", "=18", "D20=0", "''", "-inf")
+  with_two_runs(() => {
+    expect run_command("--length {length} {command}") == CommandResult {
+      exit_code: 2,
+      stderr: "capillary: bad length: it has to be SERIAL=L, where L is a number above 0, and given once for a die\n",
+    }
   })
 }
 

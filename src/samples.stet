@@ -2,6 +2,7 @@
 
 import math { pi }
 import ./die_table { Die, Millimeters }
+import ./lengths { Lengths, is_as_given }
 import ./runs { Diameter, Header, Reading, Run, Speed }
 
 const steps_per_decade = 100.0
@@ -23,20 +24,37 @@ pub type Sample {
 pub data Condition { melt: Text, bore: Millimeters, step: Int }
 pub Condition is Ordered
 
-// How a run's header disagrees with its die's calibration, and what the calibration says.
-pub type Mismatch = serial(Text) | bore(Millimeters)
+// Why a run can't be on its die. Its header disagrees with the calibration, which has this serial
+// or bore, or else the die is given this length, which isn't longer than its bore.
+pub type Mismatch = serial(Text) | bore(Millimeters) | too_short(Millimeters)
 
-pub fn of_run(name: Str, run: Run, die: Die) -> List<Sample> {
-  proved require 0 < die.bore < die.length
-  claim fails == (run.header.serial != die.serial or run.header.bore != die.bore)
-  claim if succeeds {
-    result.map(sample => sample.reading) == run.readings and every sample in result {
-      sample.setup.name == name and sample.setup.header == run.header and sample.setup.die == die
+pub fn of_run(name: Str, run: Run, listed: Die, given: Lengths = Map()) -> List<Sample> {
+  proved require 0 < listed.bore < listed.length
+  spec disagrees = run.header.serial != listed.serial or run.header.bore != listed.bore
+  claim fails == (disagrees or (given.get(listed.serial) is some(length) and length <= listed.bore))
+
+  // A given length never changes why a header is refused.
+  claim if fails mismatch {
+    match mismatch {
+      :serial(serial) => serial == listed.serial and run.header.serial != serial
+      :bore(bore) => run.header.serial == listed.serial and bore == listed.bore and disagrees
+      :too_short(length) => not disagrees and given.get(listed.serial) == length
     }
   }
 
-  if run.header.serial != die.serial { fail Mismatch.serial(die.serial) }
-  if run.header.bore != die.bore { fail Mismatch.bore(die.bore) }
+  claim if succeeds {
+    result.map(sample => sample.reading) == run.readings and every sample in result {
+      sample.setup.name == name
+        and sample.setup.header == run.header
+        and is_as_given(sample.setup.die, listed, given)
+    }
+  }
+
+  if run.header.serial != listed.serial { fail Mismatch.serial(listed.serial) }
+  if run.header.bore != listed.bore { fail Mismatch.bore(listed.bore) }
+  die = Die { ..listed, length: given.get(listed.serial) else listed.length }
+  if die.length <= die.bore { fail Mismatch.too_short(die.length) }
+
   setup = Frozen.of(Setup { name, header: run.header, die })
   run.readings.map(reading => {
     rate = apparent_rate(reading.speed, run.header.barrel, run.header.bore)

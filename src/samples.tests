@@ -16,6 +16,22 @@ test "a die that disagrees with the header is refused" {
   expect of_run("a.run", run, Die { serial: "A5", bore: 1.000001, length: 5 }) fails :bore(1.000001)
 }
 
+test "a given length replaces its own die's, and no other's" {
+  listed = Die { serial: "A5", bore: 1, length: 5 }
+  length: Millimeters = each(1.000001, 4.5, 6)
+  samples = of_run("a.run", run, listed, Map.of_pairs([("A10", 9), ("A5", length)]))
+  expect samples.map(sample => sample.setup.die) == List.filled(2, Die { ..listed, length })
+
+  others: Lengths = Map.of_pairs([("a5", length), ("A50", length), ("A10", 0.5)])
+  expect of_run("a.run", run, listed, others) == of_run("a.run", run, listed)
+}
+
+test "a given length has to be longer than the bore" {
+  length: Millimeters = each(0.000001, 0.5, 1)
+  listed = Die { serial: "A5", bore: 1, length: 5 }
+  expect of_run("a.run", run, listed, Map.of_pairs([("A5", length)])) fails :too_short(length)
+}
+
 test "the apparent rate is 32 Q over pi times the bore cubed" {
   // 2 mm/min in a 15 mm barrel is 5.8905 cubic mm a second.
   expect apparent_rate(2, 15, 1).is_near(60.0, 1e-9)

@@ -116,3 +116,17 @@ pub fn read_samples(
     fail Refusal { reason: explain_mismatch(e, run.header) }
   }
 }
+
+// The serials that were given a length but have no accepted run, in the order that they were given.
+pub fn unused_lengths(given: Lengths, samples: [Sample]) -> List<Text> {
+  claim result
+    == given.keys().filter(serial => not samples.any(sample => sample.setup.die.serial == serial))
+
+  var used = Set<Text>()
+  for sample in samples {
+    serial = sample.setup.die.serial
+    if given.has(serial) { used.add(serial) }
+  }
+
+  given.keys().filter(serial => not used.has(serial))
+}

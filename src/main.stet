@@ -115,6 +115,15 @@ fn correct_folder(
     }
   }
 
+  claim before io.write_stdout(_) {
+    every curves.of_samples(samples, _) returned _ {
+      every serial in given.keys() {
+        samples.any(sample => sample.setup.die.serial == serial)
+          or warn(report.unused_length(serial)) called
+      }
+    }
+  }
+
   claim after batch.read_samples(_, _, _, _) failed refusal {
     any warn(message) returned _ { message.ends_with(refusal.reason) }
   }
@@ -123,12 +132,16 @@ fn correct_folder(
   claim batch.run_names(folder) called
   claim after batch.run_names(_) returned names { names.is_empty() or io.write_stdout called }
 
-  // It only reports success if nothing was left out or lost, and then it always does.
+  // It only reports success if nothing was left out, unused or lost, and then it always does.
   claim (result is :complete)
     == (io.write_stdout returned _
       and not batch.read_samples failed _
-      and every curves.of_samples(_, _) returned found {
-        found.omissions.is_empty() and found.bad_readings.is_empty()
+      and every curves.of_samples(samples, _) returned found {
+        found.omissions.is_empty()
+          and found.bad_readings.is_empty()
+          and every serial in given.keys() {
+            samples.any(sample => sample.setup.die.serial == serial)
+          }
       })
 
   names = batch.run_names(folder) catch e { return give_up(:cant_start, e.unquoted()) }
@@ -156,6 +169,13 @@ fn correct_folder(
     samples.append(run_samples)
   }
 
+  unused = batch.unused_lengths(given, samples)
+  for at, serial in unused {
+    invariant every earlier in unused[..at] { warn(report.unused_length(earlier)) called }
+
+    warn(report.unused_length(serial))
+  }
+
   found = curves.of_samples(samples, tolerance)
   for at, bad in found.bad_readings {
     invariant every earlier in found.bad_readings[..at] { warn(report.bad_reading(earlier)) called }
@@ -174,7 +194,7 @@ fn correct_folder(
   }
 
   has_every_reading = found.omissions.is_empty() and found.bad_readings.is_empty()
-  if is_complete and has_every_reading { :complete } else { :incomplete }
+  if is_complete and unused.is_empty() and has_every_reading { :complete } else { :incomplete }
 }
 
 // The die table is read again after a crash, which a pipe or a device doesn't allow.

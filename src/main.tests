@@ -538,6 +538,93 @@ test "every run on a reground die has its length, and its twin keeps the table's
   )
 }
 
+test "a mistyped serial is reported, and changes no die" with scenarios {
+  serial = each("d20", "D2", "D200", "-D20", "D20=20", "D30")
+  expect_named_batch(
+    [pe_run("D10", "2 5\n8 10\n"), pe_run("D20", "2 8.2\n8 16.4\n")],
+    tolerance: none,
+    rows: ["PE,1,60,75,80,1066.67,1.8,0.5,D10 D20", "PE,1,240,300,160,533.333,3.6,0.5,D10 D20"],
+    reports: ["the length given for {serial} wasn't used"],
+    lengths: ["{serial}=18"],
+  )
+}
+
+// The ticket calls this die D40, which testdata's table has.
+test "a length doesn't put a die in the table" with scenarios {
+  expect_named_batch(
+    [pe_run("D5", "2 3\n8 6\n"), pe_run("D10", "2 5\n8 10\n"), pe_run("D41", "2 17\n8 34\n")],
+    tolerance: none,
+    rows: pe_curve("D5 D10"),
+    reports: [
+      "D41.run: run left out: die D41 isn't in the die table",
+      "the length given for D41 wasn't used",
+    ],
+    lengths: ["D41=40"],
+  )
+}
+
+test "a run that's left out keeps its reason, whatever length is given" with scenarios {
+  (serial, text) = each(
+    ("A10", run_file("A10", "1 50\n", bore: "2")),
+    ("B10", run_file("B10", "1 50\n")),
+    ("A10", run_file("a10", "1 50\n")),
+    ("a10", run_file("a10", "1 50\n")),
+    ("TWICE", run_file("TWICE", "1 50\n")),
+    ("A10", run_file("A10", "1 50\n4\n")),
+  )
+  length = each("0.5", "9")
+  with_two_runs(() => {
+    write_file("runs/odd.run", text)
+    without = run_command(command)
+    stderr = "{without.stderr}capillary: the length given for {serial} wasn't used\n"
+    expect without.stderr.starts_with("capillary: odd.run: run left out: ")
+    expect run_command("--length {serial}={length} {command}")
+      == CommandResult { ..without, stderr }
+  })
+}
+
+test "a die isn't used if its given length isn't longer than its bore" with scenarios {
+  (given, rounded) = each(("0.5", "0.5"), ("1", "1"), ("1.0000004", "1"))
+  expect_named_batch(
+    [pe_run("D5", "2 3\n8 6\n"), pe_run("D10", "2 5\n8 10\n"), pe_run("D20", "2 1.4\n8 2.8\n")],
+    tolerance: none,
+    rows: pe_curve("D5 D10"),
+    reports: [
+      "D20.run: run left out: die D20 is given a length of {rounded} mm, which isn't longer than its bore of 1 mm",
+      "the length given for D20 wasn't used",
+    ],
+    lengths: ["D20={given}"],
+  )
+}
+
+// One of D30's runs is refused, and D40's only reading gives no point. Both lengths are still used.
+test "unused lengths are reported in the options' order, between runs and readings" with scenarios {
+  expect_named_batch(
+    [
+      pe_run("D5", "2 3\n8 6\n"),
+      pe_run("D10", "2 5\n8 10\n"),
+      pe_run("D20", "2 9\n8 18\n"),
+      pe_run("D30", "2 11\n8 11\n"),
+      pe_run("D40", "32 60\n"),
+      ("empty", run_file("D30", "")),
+    ],
+    tolerance: "2",
+    rows: [
+      "PE,1,60,75,100,1333.33,1,0.5,D5 D10 D20 D30,4,0,4.2,0.192",
+      "PE,1,240,300,200,666.667,2,0.5,D5 D10 D20,3,0,4.42857,0.4",
+    ],
+    reports: [
+      "empty.run: run left out: it has no readings",
+      "the length given for Z wasn't used",
+      "the length given for A5 wasn't used",
+      "the length given for M wasn't used",
+      "D30.run: reading left out: 8 mm/min, 11 MPa, is 100% off the line of the others",
+      "PE, 1 mm bore, 960/s (dies: D40): point left out: it needs two dies of different lengths",
+    ],
+    lengths: ["Z=9", "D30=25", "A5=4", "D40=38", "M=7"],
+  )
+}
+
 test "it can't start with a bad length" with scenarios {
   length = each("D20=18mm", "D20=18 --length D20=18", "D20", "=18", "D20=0", "''", "-inf")
   with_two_runs(() => {

@@ -151,6 +151,8 @@ pub fn omission(omission: Omission) -> Text {
   "{place}: point left out: {explain(omission.reason)}"
 }
 
+pub fn unused_length(serial: Str) -> Text { "the length given for {serial} wasn't used" }
+
 pub fn bad_reading(bad: BadReading) -> Text {
   claim result.starts_with("{bad.sample.setup.name}: reading left out: ")
   claim result.ends_with("is {number(bad.miss)}% off the line of the others")

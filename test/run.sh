@@ -3,10 +3,13 @@
 set -eu
 
 # Corrects the folder runs, saves what's printed in the files out and err, and checks the exit code.
+# Any further arguments are options.
 expect_exit() {
+  wanted=$1
+  shift
   code=0
-  "$PROGRAM" --dies dies.txt runs > out 2> err || code=$?
-  [ "$code" = "$1" ] || { echo "expected exit code $1, but got $code: $(cat err)"; exit 1; }
+  "$PROGRAM" --dies dies.txt "$@" runs > out 2> err || code=$?
+  [ "$code" = "$wanted" ] || { echo "expected exit code $wanted, but got $code: $(cat err)"; exit 1; }
 }
 
 expect_text() {
@@ -62,6 +65,14 @@ for die in $damaged; do
 done
 expect_text err "m-STUBBY.run: run left out: die STUBBY is calibrated with a bore that isn't between"
 test "$(grep -c '^capillary:' err)" = 11
+
+# A given length rescues none of them, and still applies after the table has been reloaded.
+grep '^capillary:' err > refusals
+printf "capillary: the length given for %s wasn't used\n" STUBBY SMUDGED >> refusals
+write_run z A20 8.2 16.4
+expect_exit 1 --length STUBBY=10 --length A20=18 --length SMUDGED=10
+diff expected out
+grep '^capillary:' err | diff refusals -
 
 # The reports on these empty runs are more than a pipe holds, so they stall the batch until they're
 # read. That's after A5 has been looked up, and before the crash.

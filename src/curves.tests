@@ -1,6 +1,7 @@
 import random
 import ./die_table { Millimeters }
 import ./lab { sample }
+import ./lengths { Lengths }
 import ./runs { Diameter, MillimetersPerMinute, Speed }
 
 test "a point with a negative entrance pressure doesn't shape its neighbors' slopes" {
@@ -186,7 +187,10 @@ table ModelSpeed | value: Speed {
 
 type Melt = pe | pp
 data Cell { melt: Melt, bore: Int, speed: Speed }
-data ModelReading { melt: Melt, die: ModelDie, speed: ModelSpeed, pressure: Int }
+
+// `length` is the one that was given for the die, or else the table's.
+data ModelReading { melt: Melt, die: ModelDie, length: Int, speed: ModelSpeed, pressure: Int }
+
 data ModelPoint { cell: Cell, rate: F64, stress: F64, entrance: F64, serials: Set<Text> }
 
 // The line pressure = (intercept + slope * length) / weight.
@@ -197,10 +201,10 @@ fn model_line(here: [ModelReading]) -> ModelLine {
   var weight = 0, slope = 0, intercept = 0
   for a in here {
     for b in here {
-      run = b.die.length - a.die.length
+      run = b.length - a.length
       weight += run * run
       slope += run * (b.pressure - a.pressure)
-      intercept += run * (a.pressure * b.die.length - b.pressure * a.die.length)
+      intercept += run * (a.pressure * b.length - b.pressure * a.length)
     }
   }
 
@@ -208,8 +212,7 @@ fn model_line(here: [ModelReading]) -> ModelLine {
 }
 
 fn model_misses(reading: ModelReading, line: ModelLine, tolerance: Int) -> Bool {
-  (scaled, on_line) =
-    (reading.pressure * line.weight, line.intercept + line.slope * reading.die.length)
+  (scaled, on_line) = (reading.pressure * line.weight, line.intercept + line.slope * reading.length)
   not (scaled * (100 - tolerance) <= 100 * on_line <= scaled * (100 + tolerance))
 }
 
@@ -219,7 +222,7 @@ fn model_fits(here: [ModelReading], tolerance: Int) -> Bool {
 }
 
 fn model_has_line(here: [ModelReading]) -> Bool {
-  here.any(a => here.any(b => 100 * a.die.length / b.die.length >= 120))
+  here.any(a => here.any(b => 100 * a.length / b.length >= 120))
 }
 
 fn model_others(here: [ModelReading], at: Int) -> List<ModelReading> { here[..at] + here[at + 1..] }
@@ -229,7 +232,7 @@ fn model_blame(here: [ModelReading], tolerance: Int) -> Int? {
   if not model_has_line(here) or model_fits(here, tolerance) { return none }
   suspects = List.filled_by(here.size, at => at).filter(at => {
     others = model_others(here, at)
-    Set.of(others.map(r => r.die.length)).size >= 2 and model_fits(others, tolerance)
+    Set.of(others.map(r => r.length)).size >= 2 and model_fits(others, tolerance)
   })
 
   [at] = suspects else return none
@@ -294,7 +297,13 @@ test "matches a slow model" (seed: u32, size: u8) {
     die = ModelDie.all[rng.below(ModelDie.all.size)]
     speed = ModelSpeed.all[rng.below(ModelSpeed.all.size)]
     pressure = (3 + Int(speed)) * (2 + die.length / die.bore) + rng.below(25)
-    readings.push(ModelReading { melt: Melt.all[rng.below(2)], die, speed, pressure })
+    readings.push(ModelReading {
+      melt: Melt.all[rng.below(2)],
+      die,
+      length: die.length,
+      speed,
+      pressure,
+    })
   }
 
   expect_model(readings, none, edit rng)
@@ -308,13 +317,46 @@ test "matches a slow model, with a tolerance" (seed: u32, size: u8) {
     speed = ModelSpeed.all[rng.below(ModelSpeed.all.size)]
     percent = if rng.below(8) == 0 { 50 + rng.below(100) } else { 98 + rng.below(5) }
     pressure = (3 + Int(speed)) * (2 + die.length / die.bore) * percent
-    readings.push(ModelReading { melt: Melt.all[rng.below(2)], die, speed, pressure })
+    readings.push(ModelReading {
+      melt: Melt.all[rng.below(2)],
+      die,
+      length: die.length,
+      speed,
+      pressure,
+    })
   }
 
   expect_model(readings, each(1, 3, 10), edit rng)
 }
 
-fn expect_model(readings: [ModelReading], tolerance: Int?, edit rng: random.Rng) {
+// About half of the dies have another length, which may make or part twins, or change their order.
+test "matches a slow model, with given lengths" (seed: u32, size: u8) {
+  var rng = random.new(seed), readings = List<ModelReading>(), given: Lengths = Map()
+  true_lengths = ModelDie.all.map(die => {
+    if rng.below(2) == 0 { return die.length }
+    length = die.bore + 1 + rng.below(20)
+    given[die.name] = Millimeters(length)
+    length
+  })
+
+  for _ in 0..Int(size) {
+    die = ModelDie.all[rng.below(ModelDie.all.size)]
+    length = true_lengths[Int(die)]
+    speed = ModelSpeed.all[rng.below(ModelSpeed.all.size)]
+    percent = if rng.below(8) == 0 { 50 + rng.below(100) } else { 98 + rng.below(5) }
+    pressure = (3 + Int(speed)) * (2 * die.bore + length) * percent
+    readings.push(ModelReading { melt: Melt.all[rng.below(2)], die, length, speed, pressure })
+  }
+
+  expect_model(readings, each(none, 3), edit rng, given)
+}
+
+fn expect_model(
+  readings: [ModelReading],
+  tolerance: Int?,
+  edit rng: random.Rng,
+  given: Lengths = Map(),
+) {
   samples = readings.map(r => {
     barrel = ModelBarrel.all[rng.below(3)]
     sample(
@@ -325,6 +367,7 @@ fn expect_model(readings: [ModelReading], tolerance: Int?, edit rng: random.Rng)
       r.melt.name,
       r.die.name,
       barrel.diameter,
+      given,
     )
   })
 

@@ -1,5 +1,6 @@
 // Makes samples for the tests of other modules.
 import ./die_table { Die, Millimeters }
+import ./lengths { Lengths }
 import ./runs { Diameter, Header, Pascals, Reading, Run, Speed }
 import ./samples { Sample }
 
@@ -12,6 +13,7 @@ pub fn sample(
   melt: Str = "PP",
   serial: Str? = none,
   barrel: Diameter = 15,
+  given: Lengths = Map(),
 ) -> Sample {
   die = Die { serial: serial else "{F64(bore)}x{F64(length)}", bore, length }
   header = Header { melt, serial: die.serial, bore, barrel }
@@ -19,5 +21,6 @@ pub fn sample(
     "{die.serial}.run",
     Run { header, readings: [Reading { speed, pressure }] },
     die,
+    given,
   )[0]
 }

@@ -67,3 +67,18 @@ for row in rows:
     for column, value in expected.items():
         assert math.isclose(float(row[column]), value, rel_tol=1e-4), (column, value, row)
     assert row["dies"].split() == [f"D{row['melt']}-{row['bore_mm']}-{ratio}" for ratio in RATIOS]
+
+# With a table that has a third of the lengths wrong, giving the true ones gives the same answers.
+with open("dies.txt") as table:
+    entries = [line.split() for line in table]
+with open("dies.txt", "w") as table:
+    for serial, bore, length in entries:
+        if serial.endswith("-10"):
+            command.append(f"--length={serial}={length}")
+            length = 77
+        table.write(f"{serial} {bore} {length}\n")
+
+reground = subprocess.run(command, capture_output=True, text=True)
+assert reground.returncode == 1, reground.returncode
+assert reground.stdout == result.stdout
+assert [line for line in reground.stderr.splitlines() if line.startswith("capillary:")] == reports

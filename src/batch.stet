@@ -123,7 +123,11 @@ pub fn unused_lengths(given: Lengths, samples: [Sample]) -> List<Text> {
     == given.keys().filter(serial => not samples.any(sample => sample.setup.die.serial == serial))
 
   var used = Set<Text>()
-  for sample in samples {
+  for at, sample in samples {
+    invariant every key: Text {
+      used.has(key) == (given.has(key) and samples[..at].any(s => s.setup.die.serial == key))
+    }
+
     serial = sample.setup.die.serial
     if given.has(serial) { used.add(serial) }
   }

@@ -27,6 +27,13 @@ claim before curves.of_samples(samples, _) {
   }
 }
 
+// The given lengths are those on the command line.
+claim before lengths.parse(texts) {
+  any cli.read<Options>(_) returned options {
+    texts == options.lengths.map(option => option.text())
+  }
+}
+
 // A serial stands for one die throughout the batch.
 claim before curves.of_samples(samples, _) {
   every a in samples {

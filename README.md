@@ -13,7 +13,20 @@ That prints CSV, with a curve for each melt and bore:
 
 Each run, reading or point that's left out, such as one with a negative entrance pressure, is reported on standard error in a line that starts with `capillary:`. If the library crashes or returns an impossible die, there's a stack trace too, and the batch goes on without that run.
 
-It exits with 0 if nothing was left out, 1 if something was, 2 if it couldn't start, and 3 if the output was lost.
+It exits with 0 if nothing was left out, 1 if something was or a given length wasn't used, 2 if it couldn't start, and 3 if the output was lost.
+
+## A reground die
+`--length SERIAL=L` uses L mm in place of the table's length for that die, without changing the table. Give it once for each die that has been ground back.
+
+    out/capillary --dies example/dies.txt --length D-120=18 example/runs
+
+L counts wherever a length does: in the Bagley line, the limits on lengths, the order in `dies`, and all that `--tolerance` does. The output doesn't show that a length was given.
+- The value is split at its last `=`. If there's none, SERIAL is empty, L isn't a number above zero, or a serial is given twice, it reports a bad length and exits with 2.
+- Spell SERIAL as the table does. The die still needs a good entry there, which gives its bore.
+- L has to be longer than that bore, or the die's runs are left out and reported.
+- If no run on the die is accepted, the batch goes on, exits with 1, and reports:
+
+      capillary: the length given for d-120 wasn't used
 
 ## Checking the readings
 `--tolerance T` says how far a good pressure may be off, in percent. It has to be above 0 and below 100.
@@ -78,8 +91,8 @@ The proofs are about a batch that finishes. They don't rule out a panic, or runn
 
 **Proved, from a run's file to its readings:**
 - Every `.run` file in the folder is tried, however many others are refused. An accepted run has its file's name, the header that the file gives, and a reading for each other line that isn't blank or a comment. Turning a line's text into numbers is only tested, and so is accepting a well-formed file.
-- A run's die is the one that the library returned for the serial in its header, and a serial stands for one die throughout a batch. That the library's answer is what the table's file says is only tested.
-- A run that can be read, and whose die is found, is used exactly when its header agrees with the calibration about the serial and the bore.
+- A run's die is the one that the library returned for the serial in its header, and a serial stands for one die throughout a batch. If the command line gives a length for exactly that serial, the die has that length, and otherwise it has the library's. That the library's answer is what the table's file says is only tested, and so is turning one `SERIAL=L` into a serial and a number.
+- A run that can be read, and whose die is found, is used exactly when its header agrees with the calibration about the serial and the bore, and any length that's given for the die is longer than that bore.
 - A reading's apparent shear rate is 8 × piston speed × barrel² / bore³, worked out in floats, and its step is 100 log10 of that, rounded. The size of the rounding error is only tested.
 
 **Proved, of each corrected point:**
@@ -100,10 +113,10 @@ The proofs are about a batch that finishes. They don't rule out a panic, or runn
 
 **Proved, of the output:**
 - The CSV writer gets one row for each corrected point, with that point's entrance pressure, wall stress, slope and dies in their columns. With a tolerance, its count of readings, worst miss and margins follow them, and without one nothing does. What it returns is what's printed.
-- The reason for each refused run, and the report on each omission and on each reading that's left out, is passed to the function that logs a line. The batch counts as complete exactly when nothing was left out and the output was written.
+- The reason for each refused run, and the report on each omission and on each reading that's left out, is passed to the function that logs a line. So is a report on each given length whose die has no accepted run. The batch counts as complete exactly when nothing was left out, every given length was used, and the output was written.
 
 **Checked as it runs:** each die that the library returns has a positive bore and is longer than its bore, which the proof about a point's dies rests on. A point's entrance pressure is also checked not to be negative once it's a float.
 
-**Only tested,** besides what's named above: the C library, and recovering from its crashes; reading the tolerance from the command line; a point's mean rate, true rate and viscosity; the titles, the other columns and the order of the rows; formatting numbers and lists of dies; the speed and the pressure in a reading's report, and the wording of other reports; and the exit codes. The corrected values are compared with a slow model, with and without a tolerance, and with the exact flow of power-law melts, both with several barrels.
+**Only tested,** besides what's named above: the C library, and recovering from its crashes; reading the tolerance from the command line; a point's mean rate, true rate and viscosity; the titles, the other columns and the order of the rows and of the reports; formatting numbers and lists of dies; the speed and the pressure in a reading's report, and the wording of other reports; and the exit codes. The corrected values are compared with a slow model, with and without a tolerance and given lengths, and with the exact flow of power-law melts, both with several barrels.
 
-A batch is held in memory. One of 120,000 runs and 2.4 million readings, with 400 crashes, took 12 seconds and 750 MB. Each run on a damaged entry crashes the library again, which takes 10 ms or more. A tolerance adds about 3 seconds to such a batch, and no memory to speak of.
+A batch is held in memory. One of 120,000 runs and 2.4 million readings, with 400 crashes, took 12 seconds and 750 MB. Each run on a damaged entry crashes the library again, which takes 10 ms or more. A tolerance adds about 3 seconds to such a batch, and no memory to speak of. Giving the lengths of 40,000 of its dies adds about 10 MB, and no time to speak of.

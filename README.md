@@ -87,36 +87,49 @@ When you set up a batch, keep in mind that:
 - A point with a negative entrance pressure is reported and not printed.
 
 ## How sure it is
-The proofs are about a batch that finishes. They don't rule out a panic, or running out of memory.
+The proofs cover which readings go into each point, and its entrance pressure, wall stress and slope. Its apparent rate, true rate and viscosity are only tested. The proofs are about a batch that finishes, so they don't rule out a panic, or running out of memory.
 
 **Proved, from a run's file to its readings:**
-- Every `.run` file in the folder is tried, however many others are refused. An accepted run has its file's name, the header that the file gives, and a reading for each other line that isn't blank or a comment. Turning a line's text into numbers is only tested, and so is accepting a well-formed file.
-- A run's die is the one that the library returned for the serial in its header, and a serial stands for one die throughout a batch. If the command line gives a length for exactly that serial, the die has that length, and otherwise it has the library's. That the library's answer is what the table's file says is only tested, and so is turning one `SERIAL=L` into a serial and a number.
-- A run that can be read, and whose die is found, is used exactly when its header agrees with the calibration about the serial and the bore, and any length that's given for the die is longer than that bore.
-- A reading's apparent shear rate is 8 × piston speed × barrel² / bore³, worked out in floats, and its step is 100 log10 of that, rounded. The size of the rounding error is only tested.
+- Every `.run` file in the folder is tried, however many others are refused.
+- An accepted run has its file's name, the header that the file gives, and a reading for each other line that isn't blank or a comment.
+- A run's die is the one that the library returned for the serial in its header, and a serial stands for one die throughout a batch.
+- If `--length` names exactly that serial, the die has the given length. Otherwise it has the library's.
+- Once a run has been read and its die found, it's accepted exactly when its header has that die's serial and bore, and any given length is longer than the bore.
+- A reading's apparent shear rate is 8 × piston speed × barrel² / bore³, with the speed in mm per second. Its step is 100 log10 of that, rounded.
 
 **Proved, of each corrected point:**
-- It's built from all the accepted readings of one melt, bore and step, and from no others. The only one that it may lack is one that's left out on its own.
+- It's built from all the accepted readings of one melt, bore and step, and from no others. It may lack just one: a bad reading that's left out on its own.
 - With a tolerance, none of the readings that it used misses their line by more than that, compared exactly.
-- Those come from at least two dies with different serials, and the longest is at least 1.2 times as long as the shortest. Each has the point's bore, which is positive, and is longer than that bore. The point's list of dies has all of those that it used, and no others.
-- Its entrance pressure and wall stress are those of the exact least-squares line through those readings, whose intercept isn't negative. The last division, which gives a float, is left to Stet's library and only tested.
-- Its slope is that of log stress against log rate, between the nearest steps on either side that have its melt and bore and a usable line, and are at least 8 steps from its own. If one side has none, the point stands in for it. The two steps are at least 8 apart, and the slope, which is worked out in floats, is at least 0.05.
-- Its worst miss is the largest of its readings' misses, and is missing just when there are two readings. Its margins follow their formulas, exactly up to the last division. That those formulas give the most that a value could change is only tested.
+- Its readings come from at least two dies with different serials, and the longest is at least 1.2 times as long as the shortest. Each die has the point's bore, which is positive, and is longer than that bore.
+- Its list of dies has all of those that it used, and no others.
+- Its entrance pressure and wall stress are those of the exact least-squares line through its readings, and that entrance pressure isn't negative.
+- Its slope is that of log wall stress against log apparent rate, between its two neighbors. The slope is at least 0.05, and the two are at least 8 steps apart. The rates in it are means over a step, which are only tested.
+- Its neighbor on each side is the nearest usable step of its melt and bore that's at least 8 steps away. If one side has none, the point stands in for it.
+- Its worst miss is the largest of its readings' misses, and is empty just when there are two readings.
+- Its margins follow the formulas in src/certainty.stet. That those give the most that a value could change is only tested.
 
 **Proved, of what's left out:**
-- Every reading of an accepted run is in exactly one corrected point or omission, or is left out on its own. Identical readings each count.
-- A reading is left out on its own exactly when its step's lengths are far enough apart, the step doesn't fit, and it's the sole suspect and misses the others' line by more than the tolerance. It's then in no point, whether printed or only a neighbor, and its report gives its run's name and that miss.
+- Every reading of an accepted run ends up in exactly one place: in a corrected point, in a step that's left out, or left out on its own. Identical readings each count.
+- A reading is left out on its own exactly when its step's lengths are far enough apart, the step doesn't fit, and it's the only suspect and misses the others' line by more than the tolerance. It's then in no point, whether printed or only a neighbor.
 - A step is only left out for a reason that's true of it.
-- A step whose line has a negative entrance pressure is always left out for that reason, and its report gives the value. A step whose dies' lengths are too close, or whose readings don't fit, has no line.
-- The report on a step that doesn't fit gives its worst miss.
-- The report on a point that's too flat gives its slope.
+- A step with a negative entrance pressure is always left out for that reason, unless it's already left out for its dies' lengths or because its readings don't fit.
 
 **Proved, of the output:**
-- The CSV writer gets one row for each corrected point, with that point's entrance pressure, wall stress, slope and dies in their columns. With a tolerance, its count of readings, worst miss and margins follow them, and without one nothing does. What it returns is what's printed.
-- The reason for each refused run, and the report on each omission and on each reading that's left out, is passed to the function that logs a line. So is a report on each given length whose die has no accepted run. The batch counts as complete exactly when nothing was left out, every given length was used, and the output was written.
+- There's one row for each corrected point, with that point's entrance pressure, wall stress, slope and dies. With a tolerance, its count of readings, worst miss and margins follow, and without one nothing does.
+- A report is made for each run, step and reading that's left out, and for each given length whose die has no accepted run.
+- The report on a reading gives its run's name and its miss. The report on a step gives the value at fault, if that's a negative entrance pressure, a worst miss or a slope that's too flat.
+- The batch counts as a success exactly when nothing was left out, every given length was used, and the output was written.
 
-**Checked as it runs:** each die that the library returns has a positive bore and is longer than its bore, which the proof about a point's dies rests on. A point's entrance pressure is also checked not to be negative once it's a float.
+**Checked as it runs:** each die that the library returns has a positive bore and is longer than its bore. The proof about a point's dies rests on that. A point's entrance pressure is also checked not to be negative after it's rounded.
 
-**Only tested,** besides what's named above: the C library, and recovering from its crashes; reading the tolerance from the command line; a point's mean rate, true rate and viscosity; the titles, the other columns and the order of the rows and of the reports; formatting numbers and lists of dies; the speed and the pressure in a reading's report, and the wording of other reports; and the exit codes. The corrected values are compared with a slow model, with and without a tolerance and given lengths, and with the exact flow of power-law melts, both with several barrels.
+**Only tested:**
+- **Input.** Reading the options, opening the table and the runs that they name, turning text into numbers, and accepting every well-formed run.
+- **The C library.** That it answers with what the table says, and that the batch recovers from its crashes.
+- **Arithmetic.** A point's apparent rate, true rate and viscosity, and the size of every rounding error.
+- **Rows.** The titles, the order of the rows, the melt and bore that a row shows, and how numbers, lists of dies and the CSV are written.
+- **Reports.** Their order, writing them to standard error, and all else that they say. That includes which step or die a report names, and the name and the reason in the report on a refused run.
+- **The exit codes.**
+
+The tests compare the corrected values with a slow model, with and without a tolerance and given lengths, and with the exact flow of power-law melts. Both comparisons use several barrels.
 
 A batch is held in memory. One of 120,000 runs and 2.4 million readings, with 400 crashes, took 12 seconds and 750 MB. Each run on a damaged entry crashes the library again, which takes 10 ms or more. A tolerance adds about 3 seconds to such a batch, and no memory to speak of. Giving the lengths of 40,000 of its dies adds about 10 MB, and no time to speak of.

@@ -4,4 +4,8 @@ stet 55 sha384:26ddffcae810c9e652173bd82c143449b901fbec22662ef3d37be99e9c436ea6b
 limits src/main.stet
   may read args
 
+  // The die table is read once, by main. The library restarts after a crash, so it's lent no file.
+  only src/main, src/batch may use files
+  nobody may use grants.readable, grants.writable
+
 foreign src/die_table sandboxed

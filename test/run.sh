@@ -42,6 +42,14 @@ for comment_end in '\r' '\r\n' '\n'; do
   done
 done
 
+# A table is found by any path that the system allows, whether or not it's UTF-8.
+for folder in "$(printf 'D\374sen')" "$(printf 'line\nbreak')" 'Düsen, "alt" \ $1'; do
+  mkdir "$folder"
+  cp dies.txt "$folder/$folder.txt"
+  "$PROGRAM" --dies "$folder/$folder.txt" runs > out
+  diff expected out
+done
+
 # A pipe can't be read again after a crash, so it's refused as a table, however it's named.
 mkfifo pipe
 ln -s pipe link

@@ -62,6 +62,8 @@ The die table has a serial, a bore and a length on each line:
     # serial  bore (mm)  length (mm)
     D-105     1.0        5.0
 
+It's read once, as the batch begins, so changing or removing it afterwards has no effect on that batch.
+
 A run is a UTF-8 file whose name ends in `.run`. It has these four header lines, and then a piston speed and a steady pressure on each line. Runs are combined if their `melt` is spelled the same, so put the temperature in it.
 
     melt: LDPE 190 C
@@ -124,7 +126,7 @@ The proofs cover which readings go into each point, and its entrance pressure, w
 
 **Only tested:**
 - **Input.** Reading the options, opening the table and the runs that they name, turning text into numbers, and accepting every well-formed run.
-- **The C library.** That it answers with what the table says, and that the batch recovers from its crashes.
+- **The C library.** That it answers with what the table says, and that the batch recovers from its crashes, whatever has happened to the table's file. The compiler checks that the library is lent no file to open.
 - **Arithmetic.** A point's apparent rate, true rate and viscosity, and the size of every rounding error.
 - **Rows.** The titles, the order of the rows, the melt and bore that a row shows, and how numbers, lists of dies and the CSV are written.
 - **Reports.** Their order, writing them to standard error, and all else that they say. That includes which step or die a report names, and the name and the reason in the report on a refused run.

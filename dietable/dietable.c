@@ -71,14 +71,8 @@ static int add_lines(dt_table *table, FILE *file) {
   return ok && feof(file) && !ferror(file);
 }
 
-dt_table *dt_load(const char *path) {
-  FILE *file = fopen(path, "rb");
-  if (!file) return NULL;
-
-  dt_table *table = calloc(1, sizeof *table);
-  int ok = table && add_lines(table, file);
-  int cause = errno;
-  fclose(file);
+/* Returns the table, ready for lookups, if all of its lines were added. Otherwise frees it. */
+static dt_table *finish(dt_table *table, int ok, int cause) {
   if (!ok) {
     dt_free(table);
     errno = cause;
@@ -87,6 +81,28 @@ dt_table *dt_load(const char *path) {
 
   if (table->count > 0) qsort(table->entries, table->count, sizeof(entry), compare_entries);
   return table;
+}
+
+dt_table *dt_load(const char *path) {
+  FILE *file = fopen(path, "rb");
+  if (!file) return NULL;
+
+  dt_table *table = calloc(1, sizeof *table);
+  int ok = table && add_lines(table, file);
+  int cause = errno;
+  fclose(file);
+  return finish(table, ok, cause);
+}
+
+dt_table *dt_load_contents(const void *contents, size_t size) {
+  char *text = calloc(size + 1, 1);
+  if (!text) return NULL;
+  if (size > 0) memcpy(text, contents, size);
+
+  dt_table *table = calloc(1, sizeof *table);
+  int ok = table && add_text(table, text, size);
+  free(text);
+  return finish(table, ok, ENOMEM);
 }
 
 /* Reads the number at *cursor, and moves past it. Returns 0 if there isn't one. */

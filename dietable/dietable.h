@@ -10,6 +10,8 @@
 #ifndef DIETABLE_H
 #define DIETABLE_H
 
+#include <stddef.h>
+
 typedef struct dt_table dt_table;
 
 typedef struct {
@@ -22,6 +24,9 @@ typedef enum { DT_FOUND, DT_NOT_LISTED, DT_LISTED_TWICE } dt_status;
 
 /* Returns NULL, and sets errno, if the file can't be read. */
 dt_table *dt_load(const char *path);
+
+/* Loads a table from its file's contents. Returns NULL, and sets errno, if memory runs out. */
+dt_table *dt_load_contents(const void *contents, size_t size);
 
 /* Finds a die, ignoring the case of its serial. Several threads may look up at once.
  *

@@ -1,6 +1,5 @@
 // Keeps the die table usable for a whole batch, whatever the C library does.
 
-import grants
 import reopen
 import runtime
 import tasks
@@ -9,8 +8,8 @@ import ./die_table { Die, DieTable, Table }
 pub type Calibrations {
   loaded: Table,
 
-  // A crash reloads the file, which may have been edited since the batch began. So a die keeps the
-  // calibration that it was first given, and can't have two lengths in one batch.
+  // A die keeps the calibration that it was first given, so it can't have two lengths in one batch,
+  // whatever the library would answer later.
   pub readonly known: Map<Text, Die>,
 }
   claim every _, die in @known { 0 < die.bore < die.length }
@@ -22,11 +21,12 @@ pub spec fn was_looked_up(serial: Str, die: Die) -> Bool {
   any DieTable.find(_, asked) returned found { asked == serial and found == die }
 }
 
-// Only main's own task may call this.
-pub fn Calibrations.load(file: grants.Readable) -> Calibrations {
+// Takes the contents of the table's file, which are loaded again after each crash. Only main's own
+// task may call this.
+pub fn Calibrations.load(contents: [u8]) -> Calibrations {
   claim if succeeds { result.known.is_empty() }
 
-  Calibrations { loaded: reopen.after_crash(() => Table.load(file)), known: Map() }
+  Calibrations { loaded: reopen.after_crash(() => Table.load(contents)), known: Map() }
 }
 
 // A crash and an impossible die are both panics, which end only the isolated task.

@@ -1,7 +1,8 @@
 import sim
 import ./die_table { DieTable }
+import ./lab
 
-fn load_dies() -> Calibrations { Calibrations.load(grants.readable("testdata/dies.txt")) }
+fn load_dies() -> Calibrations { Calibrations.load(lab.dies_txt) }
 
 test "an impossible die is refused, and the table is still usable" {
   var dies = load_dies()

@@ -10,8 +10,8 @@
 // The library's numbers are below 1e12, so this can't overflow.
 static Millimeters to_millimeters(double mm) { return (Millimeters){.units = llround(mm * 1e6)}; }
 
-static StetOutcome die_table_Table_load(Text file, StetOutcome ok(Table *result)) {
-  dt_table *table = dt_load(file.data);
+static StetOutcome die_table_Table_load(Bytes contents, StetOutcome ok(Table *result)) {
+  dt_table *table = dt_load_contents(contents.data, contents.size);
   return table ? ok((Table *)table) : stet_fail("%s", strerror(errno));
 }
 

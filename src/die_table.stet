@@ -1,7 +1,6 @@
 // The lab's C library of die calibrations, which is in dietable/. die_table.c answers the port.
 
 import glue
-import grants
 
 // Lengths are exact, so that "the same bore" doesn't depend on how a float was rounded.
 pub type Millimeters = Decimal(6)
@@ -14,7 +13,7 @@ pub type LookupError = not_listed | listed_twice
 pub foreign type Table
 
 pub port DieTable {
-  Table.load(file: grants.Readable) -> Table fails glue.LibraryError
+  Table.load(contents: [u8]) -> Table fails glue.LibraryError
 
   // Panics if the entry is damaged, which crashes the library, or describes an impossible die. The
   // library ignores case, so the die's serial may not be the one that was asked for.

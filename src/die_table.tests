@@ -2,8 +2,14 @@
 // so damaged entries are left to the scripts in test/.
 import sim
 import tasks
+import ./lab
 
-fn load_dies() -> Table { Table.load(grants.readable("testdata/dies.txt")) }
+const twice_txt: [u8] = embed "../testdata/twice.txt"
+const empty_txt: [u8] = embed "../testdata/empty.txt"
+const windows_txt: [u8] = embed "../testdata/windows.txt"
+const cr_txt: [u8] = embed "../testdata/cr.txt"
+
+fn load_dies() -> Table { Table.load(lab.dies_txt) }
 
 test "a die is found by its serial" {
   dies = load_dies()
@@ -30,30 +36,24 @@ test "a serial that isn't listed exactly once has no die" {
 }
 
 test "a serial that's listed twice is refused wherever it sorts" {
-  dies = Table.load(grants.readable("testdata/twice.txt"))
+  dies = Table.load(twice_txt)
   expect dies.find(each("A", "B", "C", "D")) fails :listed_twice
 }
 
 test "a table may be empty" {
-  dies = Table.load(grants.readable("testdata/empty.txt"))
+  dies = Table.load(empty_txt)
   expect dies.find("A5") fails :not_listed
 }
 
 test "a table may have a byte-order mark, CR LF and no last line ending" {
-  dies = Table.load(grants.readable("testdata/windows.txt"))
+  dies = Table.load(windows_txt)
   expect dies.find("FIRST").length == 5 and dies.find("LAST").length == 10
 }
 
 test "a table's lines may end in CR alone, and a comment ends there" {
-  dies = Table.load(grants.readable("testdata/cr.txt"))
+  dies = Table.load(cr_txt)
   expect dies.find("FIRST").length == 5 and dies.find("LAST").length == 10
   expect dies.find("TWICE") fails :listed_twice
-}
-
-test "a table that can't be read is a failure" {
-  expect Table.load(grants.readable("testdata")) fails glue.LibraryError {
-    message: "Is a directory",
-  }
 }
 
 test "an impossible die is never returned" {

@@ -1,8 +1,10 @@
-// Makes samples for the tests of other modules.
+// Has a die table, and makes samples, for the tests of other modules.
 import ./die_table { Die, Millimeters }
 import ./lengths { Lengths }
 import ./runs { Diameter, Header, Pascals, Reading, Run, Speed }
 import ./samples { Sample }
+
+pub const dies_txt: [u8] = embed "../testdata/dies.txt"
 
 // With the default barrel and bore, the apparent rate is 30 times the speed.
 pub fn sample(

@@ -2,7 +2,6 @@
 //
 // Prints the true flow curves for a folder of runs, and logs whatever it has to leave out.
 import cli
-import grants
 import io
 import system
 import ./batch
@@ -204,11 +203,21 @@ fn correct_folder(
   if is_complete and unused.is_empty() and has_every_reading { :complete } else { :incomplete }
 }
 
-// The die table is read again after a crash, which a pipe or a device doesn't allow.
 fn is_stream(path: Path) -> Bool {
-  // Loading reports a table that's missing, is a folder or can't be reached.
+  // Reading reports a table that's missing, is a folder or can't be reached.
   stat = io.stat(path) catch _ { return false }
   stat is some(found) and found.kind is not :file | :folder
+}
+
+// The commonest reasons are in the system's own words.
+fn explain_unreadable(reason: system.FsError) -> Text {
+  match reason {
+    :missing => "No such file or directory"
+    :denied => "Permission denied"
+    :is_folder => "Is a directory"
+    :not_folder => "Not a directory"
+    else => "{reason}"
+  }
 }
 
 fn main() -> u8 {
@@ -227,7 +236,12 @@ fn main() -> u8 {
     return give_up(:cant_start, "can't load the die table: it has to be an ordinary file").code
   }
 
-  var dies = Calibrations.load(grants.readable(options.dies.path())) catch e {
+  // The whole batch uses these contents, whatever happens to the file afterwards.
+  contents = io.read(options.dies.path()) catch e {
+    return give_up(:cant_start, "can't load the die table: {explain_unreadable(e.reason)}").code
+  }
+
+  var dies = Calibrations.load(contents) catch e {
     return give_up(:cant_start, "can't load the die table: {e.message}").code
   }
 

@@ -1,6 +1,6 @@
-// These tests run the real main on a simulated machine. The C library is real too, so it reads its
-// table from testdata/.
+// These tests run the real main on a simulated machine. The C library is real too.
 import server/scenarios { CommandResult, run_command, start_command, write_file }
+import ./lab
 
 const command = "--dies testdata/dies.txt runs"
 const titles = "melt,bore_mm,apparent_rate_per_s,true_rate_per_s,wall_stress_kpa,viscosity_pa_s,entrance_pressure_mpa,power_law_slope,dies\n"
@@ -22,6 +22,7 @@ fn with_two_runs(scene: fn()) {
   short = run_file("A5", "1 3\n4 6\n")
   long = run_file("A20", "4 18\n1 9\n")
   files: [(Str, [u8])] = [
+    ("testdata/dies.txt", lab.dies_txt),
     ("runs/short.run", short),
     ("runs/LONG.RUN", long),
     ("runs/notes.txt", "hello"),
@@ -46,6 +47,7 @@ fn expect_named_batch(
   for length in lengths { options.add("--length {length} ") }
   heading = if tolerance is none { titles } else { "{titles.trim()},{certainty_titles}" }
   scenarios.run(main, autostart: false, () => {
+    write_file("testdata/dies.txt", lab.dies_txt)
     for (name, run) in runs { write_file("runs/{name}.run", run) }
     expect run_command("{options}{command}") == CommandResult {
       exit_code: if reports.is_empty() { 0 } else { 1 },

@@ -50,7 +50,7 @@ for folder in "$(printf 'D\374sen')" "$(printf 'line\nbreak')" 'Düsen, "alt" \ 
   diff expected out
 done
 
-# A pipe can't be read again after a crash, so it's refused as a table, however it's named.
+# A pipe is refused as a table, however it's named.
 mkfifo pipe
 ln -s pipe link
 for table in /dev/stdin /dev/fd/0 pipe link; do
@@ -81,31 +81,3 @@ write_run z A20 8.2 16.4
 expect_exit 1 --length STUBBY=10 --length A20=18 --length SMUDGED=10
 diff expected out
 grep '^capillary:' err | diff refusals -
-
-# The reports on these empty runs are more than a pipe holds, so they stall the batch until they're
-# read. That's after A5 has been looked up, and before the crash.
-rm runs/m-*
-padding=$(printf '%0200d' 0)
-for i in $(seq 8000); do : > "runs/b-$i-$padding.run"; done
-write_run m-crash CUT 50 60
-
-# Runs a batch in which the given command changes the table, and then the library crashes.
-change_table_and_crash() {
-  printf 'A5 1 5\nCUT 1\n' > dies.txt
-  { "$PROGRAM" --dies dies.txt runs 2>&1 > out || echo "exit code $?"; } |
-    { read -r _; sh -c "$1"; grep -v "$padding" > err; }
-  expect_text err 'm-crash.run: run left out: the die-table library crashed on die CUT'
-  test "$(tail -n 1 err)" = 'exit code 1'
-}
-
-# A die keeps its first calibration, even if the reloaded table has another.
-# Only the reloaded one has NEW20, which shows that the file was read again.
-write_run y A5 3 6
-write_run z NEW20 9 18
-change_table_and_crash "printf 'A5 1 7\nNEW20 1 20\nCUT 1\n' > edited; mv edited dies.txt"
-sed s/A20/NEW20/ expected | diff - out
-
-# If the table can't be reloaded, the batch still ends, and says what it lost.
-change_table_and_crash 'rm dies.txt'
-expect_text err 'z.run: run left out: the die-table library crashed on die NEW20, or couldn'
-test "$(wc -l < out)" = 1

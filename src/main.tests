@@ -627,6 +627,57 @@ test "unused lengths are reported in the options' order, between runs and readin
   )
 }
 
+test "a barrel that's given in meters is refused" with scenarios {
+  expect_named_batch(
+    [
+      ("D5", run_file("D5", "2 3\n8 6\n32 12\n", barrel: "0.015")),
+      ("D20", run_file("D20", "2 9\n8 18\n32 36\n", barrel: "0.015")),
+    ],
+    tolerance: none,
+    rows: [],
+    reports: [
+      "D20.run: run left out: its barrel of 0.015 mm isn't wider than its bore of 1 mm",
+      "D5.run: run left out: its barrel of 0.015 mm isn't wider than its bore of 1 mm",
+    ],
+  )
+}
+
+test "a barrel that's a little wider than the bore is used, and an equal one isn't" with scenarios {
+  equal = each("1", "1.0000004")
+  expect_named_batch(
+    [
+      ("D5", run_file("D5", "450 3\n1800 6\n7200 12\n", barrel: "1.01", melt: "PE")),
+      ("D10", run_file("D10", "450 5\n1800 10\n7200 20\n", barrel: equal, melt: "PE")),
+      ("D20", run_file("D20", "450 9\n1800 18\n7200 36\n", barrel: "1.01", melt: "PE")),
+    ],
+    tolerance: none,
+    rows: [
+      "PE,1,61.206,76.5075,100,1307.06,1,0.5,D5 D20",
+      "PE,1,244.824,306.03,200,653.531,2,0.5,D5 D20",
+      "PE,1,979.296,1224.12,400,326.765,4,0.5,D5 D20",
+    ],
+    reports: ["D10.run: run left out: its barrel of 1 mm isn't wider than its bore of 1 mm"],
+  )
+}
+
+test "a run with another fault keeps that reason, however narrow its barrel" with scenarios {
+  text = each(
+    run_file("A10", "1 50\n", bore: "2"),
+    run_file("a10", "1 50\n"),
+    run_file("A11", "1 50\n"),
+    run_file("TWICE", "1 50\n"),
+    run_file("A10", "1 50\n4\n"),
+    run_file("D20", "1 50\n"),
+  )
+  with_two_runs(() => {
+    write_file("runs/odd.run", text)
+    with_wide_barrel = run_command("--length D20=1 {command}")
+    expect with_wide_barrel.stderr.starts_with("capillary: odd.run: run left out: ")
+    write_file("runs/odd.run", text.replace("barrel_mm: 15", "barrel_mm: 0.015"))
+    expect run_command("--length D20=1 {command}") == with_wide_barrel
+  })
+}
+
 test "it can't start with a bad length" with scenarios {
   length = each("D20=18mm", "D20=18 --length D20=18", "D20", "=18", "D20=0", "''", "-inf")
   with_two_runs(() => {

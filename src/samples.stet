@@ -11,6 +11,7 @@ const steps_per_decade = 100.0
 pub type Setup { pub readonly name: Text, pub readonly header: Header, pub readonly die: Die }
   claim @header.serial == @die.serial and @header.bore == @die.bore
   claim 0 < @die.bore < @die.length
+  claim @header.barrel > @die.bore
 
 pub type Sample {
   pub readonly setup: Frozen<Setup>,

@@ -16,6 +16,7 @@
 10. A reading is only left out on its own if it's its step's sole suspect, and then nothing of it reaches any point.
 11. If a die's length is given, nothing of the table's length for it reaches any point, and no other die's length changes.
 12. Nothing that happens to the table's file after a batch has begun changes its rows, reports or exit code.
+13. No point uses a barrel that isn't wider than its bore.
 
 ## Other rules
 - Runs from different barrels are combined, by their apparent rates and not their piston speeds.
@@ -37,6 +38,7 @@
 - The library aborts when it's asked for a damaged entry, which is one that isn't a serial and two numbers. Other entries still work.
 - The die table has to be an ordinary file and not a pipe.
 - If the library can't be restarted after a crash, as when the program's own folder has been moved, runs on dies that haven't been looked up yet are left out and reported.
+- A run with several faults is left out for the first of these: its file, its die's entry, its header's serial or bore, a given length that's too short, and its barrel.
 - A given length rescues no run. One whose die is missing, listed twice, damaged or impossible in the table, or whose header disagrees with it, is left out for that reason, whatever length is given.
 - A given length is rounded to six places, and it's the rounded value that has to be above zero and longer than the bore. Serials that differ in case are different serials, so giving both isn't giving one twice.
 - A given length counts as used once a run on its die is accepted, even if all of that run's readings are then left out.

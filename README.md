@@ -76,6 +76,8 @@ A run is a UTF-8 file whose name ends in `.run`. It has these four header lines,
     10        4.32
     50        9.26
 
+A run is left out and reported if its barrel isn't wider than its bore, as when it's given in meters.
+
 ## Limits
 A point that would be mostly noise is left out and reported:
 - **Lengths.** The longest die with a reading at a step has to be at least 1.2 times as long as the shortest.

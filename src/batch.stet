@@ -48,6 +48,10 @@ fn explain_mismatch(mismatch: samples.Mismatch, header: Header) -> Text {
       given = "die {header.serial} is given a length of {millimeters(length)} mm"
       "{given}, which isn't longer than its bore of {millimeters(header.bore)} mm"
     }
+    :narrow_barrel => {
+      barrel = "its barrel of {millimeters(header.barrel)} mm"
+      "{barrel} isn't wider than its bore of {millimeters(header.bore)} mm"
+    }
   }
 }
 
@@ -64,12 +68,13 @@ spec fn are_samples_of(samples: [Sample], run: Run, known: Map<Text, Die>, given
   }
 }
 
-spec fn agrees(header: Header, known: Map<Text, Die>) -> Bool {
-  known.get(header.serial) is some(die) and die.serial == header.serial and die.bore == header.bore
-}
-
-spec fn is_given_too_short(header: Header, given: Lengths) -> Bool {
-  given.get(header.serial) is some(length) and length <= header.bore
+// Whether a header agrees with its die, and its barrel and any given length are possible.
+spec fn suits_its_die(header: Header, known: Map<Text, Die>, given: Lengths) -> Bool {
+  known.get(header.serial) is some(die)
+    and die.serial == header.serial
+    and die.bore == header.bore
+    and die.bore < header.barrel
+    and if given.get(header.serial) is some(length) { die.bore < length } else { true }
 }
 
 pub fn read_samples(
@@ -90,17 +95,14 @@ pub fn read_samples(
     }
   }
 
-  // A run that can be read is accepted, unless it has no die or disagrees with it, or the die is
-  // given a length that's too short.
+  // A run that can be read is accepted, unless it has no die or doesn't suit it.
   claim io.read_text(file, _) called
   claim after io.read_text(_, _) returned text {
     if runs.parse(text) returns run { Calibrations.find(serial: run.header.serial) called }
   }
 
   claim every io.read_text(_, _) returned text {
-    if runs.parse(text) returns run {
-      succeeds == (agrees(run.header, dies.known) and not is_given_too_short(run.header, given))
-    }
+    if runs.parse(text) returns run { succeeds == suits_its_die(run.header, dies.known, given) }
   }
 
   claim every serial, die in old dies.known { dies.known.get(serial) == die }

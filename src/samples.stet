@@ -25,21 +25,27 @@ pub type Sample {
 pub data Condition { melt: Text, bore: Millimeters, step: Int }
 pub Condition is Ordered
 
-// Why a run can't be on its die. Its header disagrees with the calibration, which has this serial
-// or bore, or else the die is given this length, which isn't longer than its bore.
-pub type Mismatch = serial(Text) | bore(Millimeters) | too_short(Millimeters)
+// Why a run can't be on its die. The first that applies is given.
+pub type Mismatch =
+  | serial(Text)            // The calibration has this serial, and the header doesn't.
+  | bore(Millimeters)       // The calibration has this bore, and the header doesn't.
+  | too_short(Millimeters)  // The die is given this length, which isn't longer than its bore.
+  | narrow_barrel           // The barrel isn't wider than the bore.
 
 pub fn of_run(name: Str, run: Run, listed: Die, given: Lengths = Map()) -> List<Sample> {
   proved require 0 < listed.bore < listed.length
   spec disagrees = run.header.serial != listed.serial or run.header.bore != listed.bore
-  claim fails == (disagrees or (given.get(listed.serial) is some(length) and length <= listed.bore))
+  spec is_too_short = given.get(listed.serial) is some(length) and length <= listed.bore
+  spec is_narrow = run.header.barrel <= listed.bore
+  claim fails == (disagrees or is_too_short or is_narrow)
 
-  // A given length never changes why a header is refused.
+  // A header that disagrees is refused for that, whatever its barrel or the given length.
   claim if fails mismatch {
     match mismatch {
       :serial(serial) => serial == listed.serial and run.header.serial != serial
       :bore(bore) => run.header.serial == listed.serial and bore == listed.bore and disagrees
-      :too_short(length) => not disagrees and given.get(listed.serial) == length
+      :too_short(length) => not disagrees and is_too_short and given.get(listed.serial) == length
+      :narrow_barrel => not disagrees and not is_too_short and is_narrow
     }
   }
 
@@ -55,6 +61,7 @@ pub fn of_run(name: Str, run: Run, listed: Die, given: Lengths = Map()) -> List<
   if run.header.bore != listed.bore { fail Mismatch.bore(listed.bore) }
   die = Die { ..listed, length: given.get(listed.serial) else listed.length }
   if die.length <= die.bore { fail Mismatch.too_short(die.length) }
+  if run.header.barrel <= die.bore { fail Mismatch.narrow_barrel }
 
   setup = Frozen.of(Setup { name, header: run.header, die })
   run.readings.map(reading => {

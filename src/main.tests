@@ -466,6 +466,10 @@ fn pe_curve(dies: Str) -> List<Text> {
   ["PE,1,60,75,100,1333.33,1,0.5,{dies}", "PE,1,240,300,200,666.667,2,0.5,{dies}"]
 }
 
+fn pe_long_curve(dies: Str) -> List<Text> {
+  pe_curve(dies) + ["PE,1,960,1200,400,333.333,4,0.5,{dies}"]
+}
+
 test "a reground die is used with the length that's given for it" with scenarios {
   expect_named_batch(
     [pe_run("D5", "2 3\n8 6\n"), pe_run("D10", "2 5\n8 10\n"), pe_run("D20", "2 8.2\n8 16.4\n")],
@@ -574,7 +578,7 @@ test "a run that's left out keeps its reason, whatever length is given" with sce
     ("TWICE", run_file("TWICE", "1 50\n")),
     ("A10", run_file("A10", "1 50\n4\n")),
   )
-  length = each("0.5", "9")
+  length = each("0.5", "9", "81")
   with_two_runs(() => {
     write_file("runs/odd.run", text)
     without = run_command(command)
@@ -596,6 +600,57 @@ test "a die isn't used if its given length isn't longer than its bore" with scen
       "the length given for D20 wasn't used",
     ],
     lengths: ["D20={given}"],
+  )
+}
+
+test "a die isn't used if its given length is longer than the table's" with scenarios {
+  expect_named_batch(
+    [
+      pe_run("D5", "2 3\n8 6\n32 12\n"),
+      pe_run("D10", "2 5\n8 10\n32 20\n"),
+      pe_run("D20", "2 8.2\n8 16.4\n32 32.8\n"),
+    ],
+    tolerance: none,
+    rows: pe_long_curve("D5 D10"),
+    reports: [
+      "D20.run: run left out: die D20 is given a length of 81 mm, which is longer than the table's 20 mm",
+      "the length given for D20 wasn't used",
+    ],
+    lengths: ["D20=81"],
+  )
+}
+
+test "a given length may equal the table's, and can't be a nanometer more" with scenarios {
+  expect_named_batch(
+    [
+      pe_run("D5", "2 3\n8 6\n32 12\n"),
+      pe_run("D20", "2 9\n8 18\n32 36\n"),
+      pe_run("D30", "2 13\n8 26\n32 52\n"),
+    ],
+    tolerance: none,
+    rows: pe_long_curve("D5 D20"),
+    reports: [
+      "D30.run: run left out: die D30 is given a length of 30.000001 mm, which is longer than the table's 30 mm",
+      "the length given for D30 wasn't used",
+    ],
+    lengths: [each("D20=20", "D20=20.0000004"), "D30=30.000001"],
+  )
+}
+
+test "a given length may be a nanometer longer than the bore" with scenarios {
+  expect_named_batch(
+    [
+      pe_run("D5", "2 1.4\n8 2.8\n32 5.6\n"),
+      pe_run("D10", "2 1.4\n8 2.8\n32 5.6\n"),
+      pe_run("D20", "2 9\n8 18\n32 36\n"),
+    ],
+    tolerance: none,
+    rows: pe_long_curve("D10 D20"),
+    reports: [
+      "D5.run: run left out: die D5 is given a length of 1 mm, which isn't longer than its bore of 1 mm",
+      "the length given for D5 wasn't used",
+    ],
+    lengths: ["D5=1", "D10=1.000001"],
   )
 }
 

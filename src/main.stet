@@ -26,6 +26,15 @@ claim before curves.of_samples(samples, _) {
   }
 }
 
+// No sample's die is longer than the table says, since grinding only takes length away.
+claim before curves.of_samples(samples, _) {
+  every sample in samples {
+    any listed: Die {
+      was_looked_up(sample.setup.header.serial, listed) and sample.setup.die.length <= listed.length
+    }
+  }
+}
+
 // The given lengths are those on the command line.
 claim before lengths.parse(texts) {
   any cli.read<Options>(_) returned options {

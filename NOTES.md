@@ -1,7 +1,7 @@
 # Notes
 
 ## Open questions
-- What should a `--length` that isn't longer than its die's bore do? The ticket takes any length above zero, but rule 5 forbids such a die. For now the rule wins: the die's runs are left out and reported, so is the unused length, and the exit code is 1. The table's length isn't used in its place.
+None.
 
 ## Rules that must always hold
 1. Every corrected point comes from at least two dies of one bore, of which the longest is at least 1.2 times as long as the shortest, and names exactly the dies that it came from.
@@ -16,7 +16,7 @@
 10. A reading is only left out on its own if it's its step's sole suspect, and then nothing of it reaches any point.
 11. If a die's length is given, nothing of the table's length for it reaches any point, and no other die's length changes.
 12. Nothing that happens to the table's file after a batch has begun changes its rows, reports or exit code.
-13. No point uses a barrel that isn't wider than its bore.
+13. No point uses a barrel that isn't wider than its bore, or a length longer than the table's.
 
 ## Other rules
 - Runs from different barrels are combined, by their apparent rates and not their piston speeds.
@@ -38,9 +38,9 @@
 - The library aborts when it's asked for a damaged entry, which is one that isn't a serial and two numbers. Other entries still work.
 - The die table has to be an ordinary file and not a pipe.
 - If the library can't be restarted after a crash, as when the program's own folder has been moved, runs on dies that haven't been looked up yet are left out and reported.
-- A run with several faults is left out for the first of these: its file, its die's entry, its header's serial or bore, a given length that's too short, and its barrel.
+- A run with several faults is left out for the first of these: its file, its die's entry, its header's serial or bore, a given length that's too short, its barrel, and a given length that's too long.
 - A given length rescues no run. One whose die is missing, listed twice, damaged or impossible in the table, or whose header disagrees with it, is left out for that reason, whatever length is given.
-- A given length is rounded to six places, and it's the rounded value that has to be above zero and longer than the bore. Serials that differ in case are different serials, so giving both isn't giving one twice.
+- A given length is rounded to six places, and it's the rounded value that has to be above zero, longer than the bore and no longer than the table's. If it isn't, the table's length isn't used in its place. Serials that differ in case are different serials, so giving both isn't giving one twice.
 - A given length counts as used once a run on its die is accepted, even if all of that run's readings are then left out.
 - Rows are sorted by melt, bore and rate, and a point's dies by length. A melt or serial that a spreadsheet would run as a formula gets a `'` before it.
 - Reports on runs come first, then those on unused lengths in the order of the options, then those on single readings, and then those on points. The last two are each sorted like the rows.

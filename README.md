@@ -23,7 +23,8 @@ It exits with 0 if nothing was left out, 1 if something was or a given length wa
 L counts wherever a length does: in the Bagley line, the limits on lengths, the order in `dies`, and all that `--tolerance` does. The output doesn't show that a length was given.
 - The value is split at its last `=`. If there's none, SERIAL is empty, L isn't a number above zero, or a serial is given twice, it reports a bad length and exits with 2.
 - Spell SERIAL as the table does. The die still needs a good entry there, which gives its bore.
-- L has to be longer than that bore, or the die's runs are left out and reported.
+- L has to be longer than that bore, and no longer than the table's length, or the die's runs are left out and reported.
+- L applies to all of the die's runs in the folder, even those from before it was ground. Keep those in another folder.
 - If no run on the die is accepted, the batch goes on, exits with 1, and reports:
 
       capillary: the length given for d-120 wasn't used
@@ -85,6 +86,7 @@ A point that would be mostly noise is left out and reported:
 - **Slope.** A slope has to be at least 0.05, so a stick-slip plateau isn't corrected.
 
 When you set up a batch, keep in mind that:
+- A wrong barrel isn't caught if it's wider than the bore, and nor is a wrong given length that's between the bore and the table's length.
 - Bores have to agree exactly, so the die table should hold nominal bores.
 - The grid has 100 steps to a decade, and pressures aren't shifted within a step. Rates that differ within one can skew the entrance pressure, so run every die at the same rates.
 - A file needn't end with a line ending, so one that's cut short inside its last number can't be told from a whole one.

@@ -52,6 +52,10 @@ fn explain_mismatch(mismatch: samples.Mismatch, header: Header) -> Text {
       barrel = "its barrel of {millimeters(header.barrel)} mm"
       "{barrel} isn't wider than its bore of {millimeters(header.bore)} mm"
     }
+    :too_long(length, listed) => {
+      given = "die {header.serial} is given a length of {millimeters(length)} mm"
+      "{given}, which is longer than the table's {millimeters(listed)} mm"
+    }
   }
 }
 
@@ -59,6 +63,7 @@ fn explain_mismatch(mismatch: samples.Mismatch, header: Header) -> Text {
 pub spec fn is_on_its_die(sample: Sample, known: Map<Text, Die>, given: Lengths) -> Bool {
   known.get(sample.setup.header.serial) is some(listed)
     and is_as_given(sample.setup.die, listed, given)
+    and sample.setup.die.length <= listed.length
 }
 
 // Whether these are all of a run's readings, in order, on its die.
@@ -74,7 +79,11 @@ spec fn suits_its_die(header: Header, known: Map<Text, Die>, given: Lengths) -> 
     and die.serial == header.serial
     and die.bore == header.bore
     and die.bore < header.barrel
-    and if given.get(header.serial) is some(length) { die.bore < length } else { true }
+    and if given.get(header.serial) is some(length) {
+      die.bore < length <= die.length
+    } else {
+      true
+    }
 }
 
 pub fn read_samples(

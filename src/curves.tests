@@ -330,6 +330,7 @@ test "matches a slow model, with a tolerance" (seed: u32, size: u8) {
 }
 
 // About half of the dies have another length, which may make or part twins, or change their order.
+// Some of those are longer than the table's.
 test "matches a slow model, with given lengths" (seed: u32, size: u8) {
   var rng = random.new(seed), readings = List<ModelReading>(), given: Lengths = Map()
   true_lengths = ModelDie.all.map(die => {
@@ -352,23 +353,28 @@ test "matches a slow model, with given lengths" (seed: u32, size: u8) {
 }
 
 fn expect_model(
-  readings: [ModelReading],
+  taken: [ModelReading],
   tolerance: Int?,
   edit rng: random.Rng,
   given: Lengths = Map(),
 ) {
-  samples = readings.map(r => {
+  readings = taken.filter(r => r.length <= r.die.length)
+  samples = taken.filter_map(r => {
     barrel = ModelBarrel.all[rng.below(3)]
-    sample(
-      Millimeters(r.die.length),
-      r.pressure,
-      barrel.speedup.mul(r.speed.value, :half_even) else panic("a speed is small"),
-      Millimeters(r.die.bore),
-      r.melt.name,
-      r.die.name,
-      barrel.diameter,
-      given,
-    )
+    some(
+      sample(
+        Millimeters(r.die.length),
+        r.pressure,
+        barrel.speedup.mul(r.speed.value, :half_even) else panic("a speed is small"),
+        Millimeters(r.die.bore),
+        r.melt.name,
+        r.die.name,
+        barrel.diameter,
+        given,
+      )
+    ) catch :too_long(_, _) {
+      none
+    }
   })
 
   curves = of_samples(samples, tolerance.map(percent => Tolerance(tolerances.Percent(percent))))

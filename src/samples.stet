@@ -31,13 +31,15 @@ pub type Mismatch =
   | bore(Millimeters)       // The calibration has this bore, and the header doesn't.
   | too_short(Millimeters)  // The die is given this length, which isn't longer than its bore.
   | narrow_barrel           // The barrel isn't wider than the bore.
+  | too_long(given: Millimeters, listed: Millimeters)
 
 pub fn of_run(name: Str, run: Run, listed: Die, given: Lengths = Map()) -> List<Sample> {
   proved require 0 < listed.bore < listed.length
   spec disagrees = run.header.serial != listed.serial or run.header.bore != listed.bore
   spec is_too_short = given.get(listed.serial) is some(length) and length <= listed.bore
   spec is_narrow = run.header.barrel <= listed.bore
-  claim fails == (disagrees or is_too_short or is_narrow)
+  spec is_too_long = given.get(listed.serial) is some(length) and length > listed.length
+  claim fails == (disagrees or is_too_short or is_narrow or is_too_long)
 
   // A header that disagrees is refused for that, whatever its barrel or the given length.
   claim if fails mismatch {
@@ -46,6 +48,11 @@ pub fn of_run(name: Str, run: Run, listed: Die, given: Lengths = Map()) -> List<
       :bore(bore) => run.header.serial == listed.serial and bore == listed.bore and disagrees
       :too_short(length) => not disagrees and is_too_short and given.get(listed.serial) == length
       :narrow_barrel => not disagrees and not is_too_short and is_narrow
+      :too_long(length, limit) => not disagrees
+        and not is_narrow
+        and given.get(listed.serial) == length
+        and limit == listed.length
+        and limit < length
     }
   }
 
@@ -62,6 +69,7 @@ pub fn of_run(name: Str, run: Run, listed: Die, given: Lengths = Map()) -> List<
   die = Die { ..listed, length: given.get(listed.serial) else listed.length }
   if die.length <= die.bore { fail Mismatch.too_short(die.length) }
   if run.header.barrel <= die.bore { fail Mismatch.narrow_barrel }
+  if die.length > listed.length { fail Mismatch.too_long(die.length, listed.length) }
 
   setup = Frozen.of(Setup { name, header: run.header, die })
   run.readings.map(reading => {

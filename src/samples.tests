@@ -18,7 +18,7 @@ test "a die that disagrees with the header is refused" {
 
 test "a given length replaces its own die's, and no other's" {
   listed = Die { serial: "A5", bore: 1, length: 5 }
-  length: Millimeters = each(1.000001, 4.5, 6)
+  length: Millimeters = each(1.000001, 4.5, 5)
   samples = of_run("a.run", run, listed, Map.of_pairs([("A10", 9), ("A5", length)]))
   expect samples.map(sample => sample.setup.die) == List.filled(2, Die { ..listed, length })
 
@@ -30,6 +30,18 @@ test "a given length has to be longer than the bore" {
   length: Millimeters = each(0.000001, 0.5, 1)
   listed = Die { serial: "A5", bore: 1, length: 5 }
   expect of_run("a.run", run, listed, Map.of_pairs([("A5", length)])) fails :too_short(length)
+}
+
+test "a given length can't be longer than the table's" {
+  length: Millimeters = each(5.000001, 6)
+  listed = Die { serial: "A5", bore: 1, length: 5 }
+  expect of_run("a.run", run, listed, Map.of_pairs([("A5", length)])) fails :too_long(length, 5)
+}
+
+test "a narrow barrel is reported before a length that's too long" {
+  narrow = Run { ..run, header: Header { ..run.header, barrel: 1 } }
+  listed = Die { serial: "A5", bore: 1, length: 5 }
+  expect of_run("a.run", narrow, listed, Map.of_pairs([("A5", 6)])) fails :narrow_barrel
 }
 
 test "the apparent rate is 32 Q over pi times the bore cubed" {

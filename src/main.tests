@@ -733,6 +733,67 @@ test "a run with another fault keeps that reason, however narrow its barrel" wit
   })
 }
 
+test "a copy of a run's file doesn't count as a second measurement" with scenarios {
+  short = run_file("D5", "2 3\n8 6\n32 12\n", melt: "PE")
+  long = run_file("D20", "2 6.75\n8 13.5\n32 27.0\n", melt: "PE")
+  expect_named_batch(
+    [("a", short), ("b", short), ("c", long)],
+    tolerance: "2",
+    rows: [
+      "PE,1,60,75,62.5,833.333,1.75,0.5,D5 D20,2,,5.2,0.125",
+      "PE,1,240,300,125,416.667,3.5,0.5,D5 D20,2,,5.2,0.25",
+      "PE,1,960,1200,250,208.333,7,0.5,D5 D20,2,,5.2,0.5",
+    ],
+    reports: ["b.run: run left out: it has the same header and readings as a.run"],
+  )
+}
+
+test "a copy that's laid out differently doesn't shield a bad reading" with scenarios {
+  header =
+    "# copied from the rheometer\r\nserial: D30\r\nmelt: PE\r\nbarrel_mm: 15.0\r\nbore_mm: 1.00\r\n"
+  expect_named_batch(
+    [
+      ("a", run_file("D5", "2 3\n8 6\n32 12\n", melt: "PE")),
+      ("b", run_file("D10", "2 5\n8 10\n32 20\n", melt: "PE")),
+      ("c", run_file("D20", "2 9\n8 18\n32 36\n", melt: "PE")),
+      ("d", run_file("D30", "2 13\n8 19.5\n32 52\n", melt: "PE")),
+      ("e", "{header}\r\n2.0\t13.00\r\n8.0\t19.50\r\n32.0\t52.00\r\n"),
+    ],
+    tolerance: "2",
+    rows: [
+      "PE,1,60,75,100,1333.33,1,0.5,D5 D10 D20 D30,4,0,3.76271,0.205085",
+      "PE,1,240,300,200,666.667,2,0.5,D5 D10 D20,3,0,4.42857,0.4",
+      "PE,1,960,1200,400,333.333,4,0.5,D5 D10 D20 D30,4,0,3.76271,0.820339",
+    ],
+    reports: [
+      "e.run: run left out: it has the same header and readings as d.run",
+      "d.run: reading left out: 8 mm/min, 19.5 MPa, is 33.3333% off the line of the others",
+    ],
+  )
+}
+
+test "runs that differ in one value both count, and so do repeats within a run" with scenarios {
+  expect_named_batch(
+    [
+      ("a", run_file("D5", "2 3\n8 6\n32 12\n", melt: "PE")),
+      ("b", run_file("D5", "2 3\n8 6\n32 12.1\n", melt: "PE")),
+      ("c", run_file("D20", "2 9\n8 18\n32 36\n", melt: "PE")),
+      ("d", run_file("D5", "2 3\n8 6\n32 12\n")),
+      ("e", run_file("D20", "2 9\n2 9\n8 18\n32 36\n")),
+    ],
+    tolerance: "2",
+    rows: [
+      "PE,1,60,75,100,1333.33,1,0.5,D5 D20,3,0,4,0.14",
+      "PE,1,240,300.181,200,666.265,2,0.499248,D5 D20,3,0,4,0.28",
+      "PE,1,960,1201.45,399.167,332.238,4.06667,0.498496,D5 D20,3,0.416667,4.01253,0.561333",
+      "PP,1,60,75,100,1333.33,1,0.5,D5 D20,3,0,4,0.14",
+      "PP,1,240,300,200,666.667,2,0.5,D5 D20,2,,4,0.28",
+      "PP,1,960,1200,400,333.333,4,0.5,D5 D20,2,,4,0.56",
+    ],
+    reports: [],
+  )
+}
+
 test "it can't start with a bad length" with scenarios {
   length = each("D20=18mm", "D20=18 --length D20=18", "D20", "=18", "D20=0", "''", "-inf")
   with_two_runs(() => {

@@ -66,6 +66,20 @@ pub spec fn is_on_its_die(sample: Sample, known: Map<Text, Die>, given: Lengths)
     and sample.setup.die.length <= listed.length
 }
 
+spec fn is_same_measurement(a: [Sample], b: [Sample]) -> Bool {
+  a.map(sample => sample.reading) == b.map(sample => sample.reading)
+    and a.first()?.setup.header == b.first()?.setup.header
+}
+
+// Whether no two accepted runs have the same header and readings. A refused run is none.
+pub spec fn are_all_different(results: [List<Sample>?]) -> Bool {
+  every j in 0..results.size {
+    every i in 0..j {
+      not (results[i] is some(a) and results[j] is some(b) and is_same_measurement(a, b))
+    }
+  }
+}
+
 // Whether these are all of a run's readings, in order, on its die.
 spec fn are_samples_of(samples: [Sample], run: Run, known: Map<Text, Die>, given: Lengths) -> Bool {
   samples.map(sample => sample.reading) == run.readings and every sample in samples {

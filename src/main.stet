@@ -105,6 +105,11 @@ fn correct_folder(
     }
   }
 
+  // No measurement counts twice.
+  claim before curves.of_samples(_, _) {
+    batch.are_all_different(batch.read_samples.calls.map(call => call.result))
+  }
+
   claim before curves.of_samples(_, used) { used == tolerance }
 
   // What's printed is the sheet for those curves, and whatever is left out is reported first.

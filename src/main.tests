@@ -1,4 +1,5 @@
 // These tests run the real main on a simulated machine. The C library is real too.
+import random
 import server/scenarios { CommandResult, run_command, start_command, write_file }
 import ./lab
 
@@ -792,6 +793,82 @@ test "runs that differ in one value both count, and so do repeats within a run" 
     ],
     reports: [],
   )
+}
+
+// What a run's file says. Each part has few choices, so runs are often the same or nearly so.
+data Measurement { melt: Text, serial: Text, barrel: Int, readings: List<(Int, Int)> }
+
+// D41 isn't in the table, and a barrel of 1 mm is too narrow.
+fn draw_measurement(edit rng: random.Rng) -> Measurement {
+  (length, unit) = [(5, 3), (20, 9), (41, 17)][rng.below(5) / 2]
+  slow = (2, unit)
+  fast = (8, 2 * unit)
+  sweeps: [List<(Int, Int)>] = [
+    [slow, fast],
+    [fast, slow],
+    [slow, slow, fast],
+    [slow],
+    [slow, (8, 2 * unit + 1)],
+    [slow, (9, 2 * unit)],
+  ]
+  Measurement {
+    melt: if rng.below(6) == 0 { "PE" } else { "PP" },
+    serial: "D{length}",
+    barrel: [1, 30, 15][min(rng.below(8), 2)],
+    readings: sweeps[rng.below(sweeps.size)],
+  }
+}
+
+// Writes it in one of the many ways that read the same.
+fn spell(run: Measurement, edit rng: random.Rng) -> Text {
+  zeros = ["", ".0", ".00", "e0", ".0000004"][rng.below(5)]
+  gap = [" ", "\t", "   "][rng.below(3)]
+  var lines: List<Text> = [
+    "melt:{gap}{run.melt}",
+    "serial:{gap}{run.serial}",
+    "bore_mm:{gap}1{zeros}",
+    "barrel_mm:{gap}{run.barrel}{zeros}",
+    "# note {rng.below(100)}",
+  ]
+  rng.shuffle(edit lines)
+  for (speed, pressure) in run.readings { lines.push("{speed}{zeros}{gap}{pressure}{zeros}") }
+  lines.join(["\n", "\r\n", "\r", "\n\n"][rng.below(4)])
+}
+
+test "just the copies of accepted runs are reported as such, and they change no row" (seed: u32)
+    with scenarios {
+  var rng = random.new(seed), runs = List<Measurement>()
+  for _ in 0..10 { runs.push(draw_measurement(edit rng)) }
+  originals = Set.of(runs).keys()
+  for _ in 0..4 { runs.push(runs[rng.below(runs.size)]) }
+  rng.shuffle(edit runs)
+
+  var files: List<(Text, Text)> = [], expected = List<Text>()
+  for at, run in originals { files.push(("originals/{at}.run", spell(run, edit rng))) }
+  for at, run in runs {
+    name = "{at.zero_pad(2)}.run"
+    files.push(("runs/{name}", spell(run, edit rng)))
+    if run.serial == "D41" {
+      expected.push("{name}: run left out: die D41 isn't in the die table")
+    } else if run.barrel == 1 {
+      expected.push("{name}: run left out: its barrel of 1 mm isn't wider than its bore of 1 mm")
+    } else if runs[..at].find(run) is some(first) {
+      expected.push(
+        "{name}: run left out: it has the same header and readings as {first.zero_pad(2)}.run"
+      )
+    }
+  }
+
+  scenarios.run(main, autostart: false, () => {
+    write_file("testdata/dies.txt", lab.dies_txt)
+    for (path, text) in files { write_file(path, text) }
+    options = "--dies testdata/dies.txt --tolerance 10"
+    result = run_command("{options} runs")
+    expect result.stdout == run_command("{options} originals").stdout
+    reports = result.stderr.lines().filter(line => line.contains("run left out"))
+    expect reports.join("\n") == expected.map(line => "capillary: {line}").join("\n")
+    expect result.exit_code == 1
+  })
 }
 
 test "it can't start with a bad length" with scenarios {

@@ -17,11 +17,12 @@ None.
 11. If a die's length is given, nothing of the table's length for it reaches any point, and no other die's length changes.
 12. Nothing that happens to the table's file after a batch has begun changes its rows, reports or exit code.
 13. No point uses a barrel that isn't wider than its bore, or a length longer than the table's.
+14. Adding a copy of a run never changes a row.
 
 ## Other rules
 - Runs from different barrels are combined, by their apparent rates and not their piston speeds.
 - A step whose dies' lengths are too close has no line, and so no entrance pressure, negative or not. A step with only one length has a reason of its own. Where the lengths are far enough apart, every die counts and is named, twins included.
-- The Bagley line is the least-squares line through all of a step's readings, except one that was left out on its own, so repeated readings each count, and so does a second copy of a run's file. A point's apparent rate is their geometric mean.
+- The Bagley line is the least-squares line through all of a step's readings, except one that was left out on its own, so repeated readings each count. A point's apparent rate is their geometric mean.
 - With a tolerance, a step whose lengths are far enough apart is checked for fit before its entrance pressure or wall stress is judged. Misses are compared exactly, before they're rounded to six digits, and a miss of just the tolerance fits.
 - In a step that doesn't fit, a reading is a suspect if the others have two different lengths, however close, and fit their own line. A sole suspect that misses that line by more than the tolerance is left out, and every rule then applies to the others alone. Any other step that doesn't fit is left out whole, and has no entrance pressure, negative or not.
 - A step has a usable line if its dies' lengths are far enough apart, its readings fit (if there's a tolerance), its entrance pressure isn't negative, and pressure rises with length. Any other step is left out and reported, and is nobody's neighbor.
@@ -38,7 +39,8 @@ None.
 - The library aborts when it's asked for a damaged entry, which is one that isn't a serial and two numbers. Other entries still work.
 - The die table has to be an ordinary file and not a pipe.
 - If the library can't be restarted after a crash, as when the program's own folder has been moved, runs on dies that haven't been looked up yet are left out and reported.
-- A run with several faults is left out for the first of these: its file, its die's entry, its header's serial or bore, a given length that's too short, its barrel, and a given length that's too long.
+- A run with several faults is left out for the first of these: its file, its die's entry, its header's serial or bore, a given length that's too short, its barrel, and a given length that's too long. So a copy of a run that's left out has that run's reason, and isn't called a copy.
+- Names sort by their bytes, so `B.run` comes before `a.run`, and `10.run` before `9.run`. Each copy's report names the first of the runs that are alike.
 - A given length rescues no run. One whose die is missing, listed twice, damaged or impossible in the table, or whose header disagrees with it, is left out for that reason, whatever length is given.
 - A given length is rounded to six places, and it's the rounded value that has to be above zero, longer than the bore and no longer than the table's. If it isn't, the table's length isn't used in its place. Serials that differ in case are different serials, so giving both isn't giving one twice.
 - A given length counts as used once a run on its die is accepted, even if all of that run's readings are then left out.

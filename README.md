@@ -79,6 +79,10 @@ A run is a UTF-8 file whose name ends in `.run`. It has these four header lines,
 
 A run is left out and reported if its barrel isn't wider than its bore, as when it's given in meters.
 
+So is a copy, which has the same four header values and the same readings, in the same order, as an accepted run whose name sorts earlier. Values are compared as they're read, so comments, spacing, the order of the header lines, and `13` against `13.00` don't matter. Repeated readings within a run each count.
+
+    capillary: b.run: run left out: it has the same header and readings as a.run
+
 ## Limits
 A point that would be mostly noise is left out and reported:
 - **Lengths.** The longest die with a reading at a step has to be at least 1.2 times as long as the shortest.
@@ -87,6 +91,7 @@ A point that would be mostly noise is left out and reported:
 
 When you set up a batch, keep in mind that:
 - A wrong barrel isn't caught if it's wider than the bore, and nor is a wrong given length that's between the bore and the table's length.
+- A true repeat that agrees with another run in every value is taken for a copy.
 - Bores have to agree exactly, so the die table should hold nominal bores.
 - The grid has 100 steps to a decade, and pressures aren't shifted within a step. Rates that differ within one can skew the entrance pressure, so run every die at the same rates.
 - A file needn't end with a line ending, so one that's cut short inside its last number can't be told from a whole one.

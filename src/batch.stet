@@ -11,6 +11,9 @@ import ./samples { Sample }
 // Why a run is left out of the batch.
 pub data Refusal { reason: Text }
 
+// The runs that have been accepted so far, each with the name of its file.
+pub type Accepted = Map<Run, Text>
+
 pub fn run_names(folder: Path) -> List<Text> {
   // No run in the folder is passed over, or read twice.
   claim fails == io.list_names failed _
@@ -80,10 +83,19 @@ pub spec fn are_all_different(results: [List<Sample>?]) -> Bool {
   }
 }
 
-// Whether these are all of a run's readings, in order, on its die.
-spec fn are_samples_of(samples: [Sample], run: Run, known: Map<Text, Die>, given: Lengths) -> Bool {
-  samples.map(sample => sample.reading) == run.readings and every sample in samples {
-    sample.setup.header == run.header and is_on_its_die(sample, known, given)
+// Whether these are all of a run's readings, in order.
+pub spec fn are_samples_of(samples: [Sample], run: Run) -> Bool {
+  samples.size > 0
+    and samples.map(sample => sample.reading) == run.readings
+    and every sample in samples { sample.setup.header == run.header }
+}
+
+// Whether each of these runs has been read from a file of that name, and accepted.
+pub spec fn were_accepted(accepted: Accepted) -> Bool {
+  every run, name in accepted {
+    any read_samples(_, file_name, _, _, _) returned samples {
+      file_name == name and are_samples_of(samples, run)
+    }
   }
 }
 
@@ -105,27 +117,40 @@ pub fn read_samples(
   name: Str,
   given: Lengths,
   edit dies: Calibrations,
+  edit accepted: Accepted,
 ) -> List<Sample> {
   claim if succeeds {
-    every sample in result { sample.setup.name == name }
+    every sample in result {
+      sample.setup.name == name and is_on_its_die(sample, dies.known, given)
+    }
   }
 
   claim if succeeds {
     any io.read_text(path, _) returned text {
-      path == file
-        and runs.parse(text) returns run
-        and are_samples_of(result, run, dies.known, given)
+      path == file and runs.parse(text) returns run and are_samples_of(result, run)
     }
   }
 
-  // A run that can be read is accepted, unless it has no die or doesn't suit it.
+  // A run that can be read is accepted, unless it has no die, doesn't suit it or is a copy.
   claim io.read_text(file, _) called
   claim after io.read_text(_, _) returned text {
     if runs.parse(text) returns run { Calibrations.find(serial: run.header.serial) called }
   }
 
   claim every io.read_text(_, _) returned text {
-    if runs.parse(text) returns run { succeeds == suits_its_die(run.header, dies.known, given) }
+    if runs.parse(text) returns run {
+      succeeds == (suits_its_die(run.header, dies.known, given) and not (old accepted).has(run))
+    }
+  }
+
+  // A run is remembered just when it's accepted.
+  claim if fails { identical(accepted, old accepted) }
+  claim if succeeds {
+    any run: Run {
+      are_samples_of(result, run) and not (old accepted).has(run) and every other: Run {
+        accepted.get(other) == if other == run { some(name) } else { (old accepted).get(other) }
+      }
+    }
   }
 
   claim every serial, die in old dies.known { dies.known.get(serial) == die }
@@ -137,9 +162,16 @@ pub fn read_samples(
   run = runs.parse(text) catch e { fail Refusal { reason: e.message() } }
   serial = run.header.serial
   die = dies.find(serial) catch e { fail Refusal { reason: explain_lookup(e, serial) } }
-  samples.of_run(name, run, die, given) catch e {
+  run_samples = samples.of_run(name, run, die, given) catch e {
     fail Refusal { reason: explain_mismatch(e, run.header) }
   }
+
+  if accepted.get(run) is some(original) {
+    fail Refusal { reason: "it has the same header and readings as {original}" }
+  }
+
+  accepted[run] = name
+  run_samples
 }
 
 // The serials that were given a length but have no accepted run, in the order that they were given.

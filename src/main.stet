@@ -10,6 +10,7 @@ import ./curves
 import ./die_table { Die }
 import ./lengths { Lengths, is_as_given }
 import ./report
+import ./runs { Run }
 import ./samples { Sample }
 import ./tolerances { Tolerance }
 
@@ -110,6 +111,9 @@ fn correct_folder(
     batch.are_all_different(batch.read_samples.calls.map(call => call.result))
   }
 
+  // A run is only taken for a copy of one that has been accepted.
+  claim before batch.read_samples(_, _, _, _, earlier) { batch.were_accepted(earlier) }
+
   claim before curves.of_samples(_, used) { used == tolerance }
 
   // What's printed is the sheet for those curves, and whatever is left out is reported first.
@@ -144,7 +148,7 @@ fn correct_folder(
     }
   }
 
-  claim after batch.read_samples(_, _, _, _) failed refusal {
+  claim after batch.read_samples(_, _, _, _, _) failed refusal {
     any warn(message) returned _ { message.ends_with(refusal.reason) }
   }
 
@@ -167,7 +171,7 @@ fn correct_folder(
   names = batch.run_names(folder) catch e { return give_up(:cant_start, e.unquoted()) }
   if names.is_empty() { return give_up(:cant_start, "the folder has no .run files") }
 
-  var samples = List<Sample>(), is_complete = true
+  var samples = List<Sample>(), accepted: batch.Accepted = Map(), is_complete = true
   for at, name in names {
     invariant samples == batch.read_samples.calls.flat_map(call => call.result else [])
     invariant batch.read_samples.calls.size == at
@@ -179,8 +183,14 @@ fn correct_folder(
     invariant every serial, die in dies.known { was_looked_up(serial, die) }
     invariant every sample in samples { batch.is_on_its_die(sample, dies.known, given) }
 
+    invariant batch.were_accepted(accepted)
+    invariant batch.are_all_different(batch.read_samples.calls.map(call => call.result))
+    invariant every batch.read_samples(_, _, _, _, _) returned run_samples {
+      any run: Run { accepted.has(run) and batch.are_samples_of(run_samples, run) }
+    }
+
     file = batch.run_path(folder, name)
-    run_samples = batch.read_samples(file, name, given, edit dies) catch refusal {
+    run_samples = batch.read_samples(file, name, given, edit dies, edit accepted) catch refusal {
       warn("{name}: run left out: {refusal.reason}")
       is_complete = false
       continue

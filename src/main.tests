@@ -795,6 +795,24 @@ test "runs that differ in one value both count, and so do repeats within a run" 
   )
 }
 
+// The slower rate is 100.0035/s, which is halfway between two ways to print it.
+test "a copy changes no digit of a row, wherever its name sorts" with scenarios {
+  runs = [
+    run_file("D5", "3.33345 3\n13.3338 6\n"),
+    run_file("D10", "30.00105 5\n120.0042 10\n", barrel: "5"),
+    run_file("D20", "83.33625 9\n333.345 18\n", barrel: "3"),
+  ]
+  (copied, name) = (each(0..3), each("a", "c", "e", "g"))
+  scenarios.run(main, autostart: false, () => {
+    write_file("testdata/dies.txt", lab.dies_txt)
+    for at, original in ["b", "d", "f"] { write_file("runs/{original}.run", runs[at]) }
+    without = run_command(command)
+    expect without.exit_code == 0 and without.stdout.lines().size == 3
+    write_file("runs/{name}.run", runs[copied])
+    expect run_command(command).stdout == without.stdout
+  })
+}
+
 // What a run's file says. Each part has few choices, so runs are often the same or nearly so.
 data Measurement { melt: Text, serial: Text, barrel: Int, readings: List<(Int, Int)> }
 

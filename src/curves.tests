@@ -1,5 +1,5 @@
 import random
-import ./die_table { Millimeters }
+import ./die_table { Die, Millimeters }
 import ./lab { sample }
 import ./lengths { Lengths }
 import ./runs { Diameter, MillimetersPerMinute, Speed }
@@ -153,6 +153,39 @@ test "readings from two barrels are matched by their rates, and not by their spe
   expect curves.corrected[0].point.apparent_rate.is_near(120.0, 1e-9)
   expect curves.corrected[1].point.apparent_rate.is_near(480.0, 1e-9)
   expect curves.omissions.map(each => each.samples) == [[sample(20, 6000, speed: 4, barrel: 10)]]
+}
+
+// The order comes from the files' names, which a copy can change.
+test "no bit of a point depends on the order of the samples" (seed: u32) {
+  var rng = random.new(seed), samples = List<Sample>()
+  for _ in 0..30 {
+    (length, factor) = (5 * (1 + rng.below(4)), 1 + rng.below(3))
+    speed = MillimetersPerMinute.units(factor * factor * (1_000_000 + rng.below(10_000)))
+    percent = if rng.below(12) == 0 { 150 } else { 99 + rng.below(3) }
+    pressure = factor * (2 + length) * percent
+    samples.push(sample(Millimeters(length), pressure, speed, serial: "D{length}-{rng.below(2)}"))
+  }
+
+  var shuffled = copy samples
+  rng.shuffle(edit shuffled)
+  tolerance: Tolerance? = each(none, 3)
+  expect shown_values(shuffled, tolerance) == shown_values(samples, tolerance)
+}
+
+fn shown_values(
+  samples: [Sample],
+  tolerance: Tolerance?,
+) -> List<(List<F64>, List<Die>, bagley.Certainty)> {
+  of_samples(samples, tolerance).corrected.map(each => {
+    point = each.point
+    values: List<F64> = [
+      point.apparent_rate,
+      point.wall_stress,
+      point.entrance_pressure,
+      each.slope,
+    ]
+    (values, point.dies, point.certainty(3))
+  })
 }
 
 // What follows is a slow model, written from the spec. No two of its speeds share a step.

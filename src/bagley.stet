@@ -308,7 +308,9 @@ pub fn dies_of(samples: [Sample]) -> List<Die> {
 pub fn mean_rate(samples: [Sample]) -> F64 {
   require not samples.is_empty()
 
-  (samples.sum(sample => sample.apparent_rate().ln()) / F64(samples.size)).exp()
+  // A sum of floats depends on their order, which mustn't come from the files' names.
+  logs = samples.map(sample => sample.apparent_rate().ln()).sorted_by(log => log)
+  (logs.sum() / F64(samples.size)).exp()
 }
 
 // Whether the longest die is at least 1.2 times as long as the shortest. A line through closer

@@ -8,6 +8,7 @@ number of melts.
 import csv
 import math
 import os
+import shutil
 import subprocess
 import sys
 
@@ -82,3 +83,17 @@ reground = subprocess.run(command, capture_output=True, text=True)
 assert reground.returncode == 1, reground.returncode
 assert reground.stdout == result.stdout
 assert [line for line in reground.stderr.splitlines() if line.startswith("capillary:")] == reports
+
+# Copies of a third of the runs change no row. They sort first, so the originals are left out.
+copies = []
+for name in sorted(os.listdir("runs")):
+    if name.endswith("-30.run"):
+        shutil.copy(f"runs/{name}", f"runs/+{name}")
+        reason = f"it has the same header and readings as +{name}"
+        copies.append(f"capillary: {name}: run left out: {reason}")
+
+copied = subprocess.run(command, capture_output=True, text=True)
+assert copied.returncode == 1, copied.returncode
+assert copied.stdout == result.stdout
+lines = [line for line in copied.stderr.splitlines() if line.startswith("capillary:")]
+assert lines == sorted(reports + copies)

@@ -71,8 +71,14 @@ static int add_lines(dt_table *table, FILE *file) {
   return ok && feof(file) && !ferror(file);
 }
 
-/* Returns the table, ready for lookups, if all of its lines were added. Otherwise frees it. */
-static dt_table *finish(dt_table *table, int ok, int cause) {
+/* Loads and closes a file, which is NULL if it couldn't be opened. */
+static dt_table *load_file(FILE *file) {
+  if (!file) return NULL;
+
+  dt_table *table = calloc(1, sizeof *table);
+  int ok = table && add_lines(table, file);
+  int cause = errno;
+  fclose(file);
   if (!ok) {
     dt_free(table);
     errno = cause;
@@ -83,26 +89,12 @@ static dt_table *finish(dt_table *table, int ok, int cause) {
   return table;
 }
 
-dt_table *dt_load(const char *path) {
-  FILE *file = fopen(path, "rb");
-  if (!file) return NULL;
-
-  dt_table *table = calloc(1, sizeof *table);
-  int ok = table && add_lines(table, file);
-  int cause = errno;
-  fclose(file);
-  return finish(table, ok, cause);
-}
+dt_table *dt_load(const char *path) { return load_file(fopen(path, "rb")); }
 
 dt_table *dt_load_contents(const void *contents, size_t size) {
-  char *text = calloc(size + 1, 1);
-  if (!text) return NULL;
-  if (size > 0) memcpy(text, contents, size);
-
-  dt_table *table = calloc(1, sizeof *table);
-  int ok = table && add_text(table, text, size);
-  free(text);
-  return finish(table, ok, ENOMEM);
+  /* Some systems can't open an empty buffer. */
+  if (size == 0) return calloc(1, sizeof(dt_table));
+  return load_file(fmemopen((void *)contents, size, "rb"));
 }
 
 /* Reads the number at *cursor, and moves past it. Returns 0 if there isn't one. */

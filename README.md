@@ -105,13 +105,15 @@ The proofs cover which readings go into each point, and its entrance pressure, w
 - An accepted run has its file's name, the header that the file gives, and a reading for each other line that isn't blank or a comment.
 - A run's die is the one that the library returned for the serial in its header, and a serial stands for one die throughout a batch.
 - If `--length` names exactly that serial, the die has the given length. Otherwise it has the library's.
-- Once a run has been read and its die found, it's accepted exactly when its header has that die's serial and bore, and any given length is longer than the bore.
+- Once a run has been read and its die found, it's accepted exactly when its header has that die's serial and bore, its barrel is wider than the bore, any given length is longer than the bore and no longer than the library's, and no run with the same header and readings has been accepted before it.
+- No two accepted runs have the same header and readings. That adding a copy changes no digit of a row is only tested.
 - A reading's apparent shear rate is 8 × piston speed × barrel² / bore³, with the speed in mm per second. Its step is 100 log10 of that, rounded.
 
 **Proved, of each corrected point:**
 - It's built from all the accepted readings of one melt, bore and step, and from no others. It may lack just one: a bad reading that's left out on its own.
 - With a tolerance, none of the readings that it used misses their line by more than that, compared exactly.
 - Its readings come from at least two dies with different serials, and the longest is at least 1.2 times as long as the shortest. Each die has the point's bore, which is positive, and is longer than that bore.
+- None of its readings is from a barrel that isn't wider than its bore, or a die that's longer than the library says.
 - Its list of dies has all of those that it used, and no others.
 - Its entrance pressure and wall stress are those of the exact least-squares line through its readings, and that entrance pressure isn't negative.
 - Its slope is that of log wall stress against log apparent rate, between its two neighbors. The slope is at least 0.05, and the two are at least 8 steps apart. The rates in it are means over a step, which are only tested.
@@ -134,7 +136,7 @@ The proofs cover which readings go into each point, and its entrance pressure, w
 **Checked as it runs:** each die that the library returns has a positive bore and is longer than its bore. The proof about a point's dies rests on that. A point's entrance pressure is also checked not to be negative after it's rounded.
 
 **Only tested:**
-- **Input.** Reading the options, opening the table and the runs that they name, turning text into numbers, and accepting every well-formed run.
+- **Input.** Reading the options, opening the table and the runs that they name, the order that the runs are read in, turning text into numbers, and accepting every well-formed run.
 - **The C library.** That it answers with what the table says, and that the batch recovers from its crashes, whatever has happened to the table's file. The compiler checks that the library is lent no file to open.
 - **Arithmetic.** A point's apparent rate, true rate and viscosity, and the size of every rounding error.
 - **Rows.** The titles, the order of the rows, the melt and bore that a row shows, and how numbers, lists of dies and the CSV are written.
@@ -143,4 +145,4 @@ The proofs cover which readings go into each point, and its entrance pressure, w
 
 The tests compare the corrected values with a slow model, with and without a tolerance and given lengths, and with the exact flow of power-law melts. Both comparisons use several barrels.
 
-A batch is held in memory. One of 120,000 runs and 2.4 million readings, with 400 crashes, took 12 seconds and 750 MB. Each run on a damaged entry crashes the library again, which takes 10 ms or more. A tolerance adds about 3 seconds to such a batch, and no memory to speak of. Giving the lengths of 40,000 of its dies adds about 10 MB, and no time to speak of.
+A batch is held in memory. One of 120,000 runs and 2.4 million readings, took 6 seconds and 770 MB. Each run on a damaged entry crashes the library again, which takes 10 ms or more, and longer with a large table: about 70 ms with 120,000 dies. A tolerance adds about 3 seconds to such a batch, and no memory to speak of. Giving the lengths of 40,000 of its dies adds about 10 MB, and no time to speak of.

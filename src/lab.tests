@@ -1,4 +1,4 @@
-// Has a die table, and makes samples, for the tests of other modules.
+// A die table and samples, for the tests of other modules.
 import ./die_table { Die, Millimeters }
 import ./lengths { Lengths }
 import ./runs { Diameter, Header, Pascals, Reading, Run, Speed }

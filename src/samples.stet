@@ -31,6 +31,7 @@ pub type Mismatch =
   | bore(Millimeters)       // The calibration has this bore, and the header doesn't.
   | too_short(Millimeters)  // The die is given this length, which isn't longer than its bore.
   | narrow_barrel           // The barrel isn't wider than the bore.
+  // The die is given a length that's longer than the table's.
   | too_long(given: Millimeters, listed: Millimeters)
 
 pub fn of_run(name: Str, run: Run, listed: Die, given: Lengths = Map()) -> List<Sample> {

@@ -204,12 +204,14 @@ fn Sums.of(samples: [Sample]) -> Sums {
   var sum_x = zero, sum_y = zero, sum_xx = zero, sum_xy = zero
   for at, sample in samples {
     invariant sum_x.value() == samples[..at].sum(s => length_of(s))
-    invariant sum_y.value() == samples[..at].sum(s => pressure_of(s))
 
     // The prover can find this one, but a reader would miss it.
-    invariant sum_xx.value() == samples[..at].sum(s => length_of(s) * length_of(s))
+    invariant sum_y.value() == samples[..at].sum(s => pressure_of(s))
 
     // The same goes for this one.
+    invariant sum_xx.value() == samples[..at].sum(s => length_of(s) * length_of(s))
+
+    // And for this one.
     invariant sum_xy.value() == samples[..at].sum(s => length_of(s) * pressure_of(s))
 
     x = Integer.from_int(sample.setup.die.length.units)

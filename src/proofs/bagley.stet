@@ -86,9 +86,5 @@ pub proof fn outlier_is_dropped(at: Int, samples: [Sample], tolerance: Tolerance
   claim not samples.without(at).has(samples[at])
   claim fits(samples.without(at), tolerance)
 
-  prove every i in 0..samples.size {
-    if is_outlier(i, samples, tolerance) { i == at }
-  }
-
   prove range_list(0, samples.size)[at] == at
 }

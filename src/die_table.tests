@@ -13,9 +13,9 @@ fn load_dies() -> Table { Table.load(lab.dies_txt) }
 
 test "a die is found by its serial" {
   dies = load_dies()
-  expect dies.find("A5") == Die { serial: "A5", bore: 1, length: 5 }
-  expect dies.find("A10") == Die { serial: "A10", bore: 1, length: 10 }
-  expect dies.find("A20") == Die { serial: "A20", bore: 1, length: 20 }
+  expect dies.find("D5") == Die { serial: "D5", bore: 1, length: 5 }
+  expect dies.find("D10") == Die { serial: "D10", bore: 1, length: 10 }
+  expect dies.find("D20") == Die { serial: "D20", bore: 1, length: 20 }
   expect dies.find("INCH") == Die { serial: "INCH", bore: 1.5875, length: 25.4 }
 }
 
@@ -26,12 +26,12 @@ test "a calibration is rounded to the nearest nanometer" {
 }
 
 test "the library ignores case, and returns the table's spelling" {
-  expect load_dies().find("a5").serial == "A5"
+  expect load_dies().find("d5").serial == "D5"
 }
 
 test "a serial that isn't listed exactly once has no die" {
   dies = load_dies()
-  expect dies.find(each("", "A", "A50", "#", "serial", "A5\0", "A5 1.0")) fails :not_listed
+  expect dies.find(each("", "D", "D50", "#", "serial", "D5\0", "D5 1.0")) fails :not_listed
   expect dies.find(each("TWICE", "twice")) fails :listed_twice
 }
 
@@ -42,7 +42,7 @@ test "a serial that's listed twice is refused wherever it sorts" {
 
 test "a table may be empty" {
   dies = Table.load(empty_txt)
-  expect dies.find("A5") fails :not_listed
+  expect dies.find("D5") fails :not_listed
 }
 
 test "a table may have a byte-order mark, CR LF and no last line ending" {
@@ -61,5 +61,5 @@ test "an impossible die is never returned" {
   serial = each("STUBBY", "NO-BORE", "NEGATIVE")
   sim.allow_panics(1)
   expect tasks.isolated(() => dies.find(serial)) fails tasks.StopReport { reason: :panic, .. }
-  expect dies.find("A5").length == 5
+  expect dies.find("D5").length == 5
 }

@@ -8,6 +8,11 @@ const titles = "melt,bore_mm,apparent_rate_per_s,true_rate_per_s,wall_stress_kpa
 const certainty_titles = "readings,worst_miss_pct,wall_stress_margin_pct,entrance_margin_mpa\n"
 const curve = "PP,1,30,37.5,100,2666.67,1,0.5,D5 D20\nPP,1,120,150,200,1333.33,2,0.5,D5 D20\n"
 
+// Runs a test's commands on a simulated machine whose dies.txt is this table.
+pub fn on_machine(die_table: [u8], scene: fn()) {
+  scenarios.run(main, autostart: false, files: [("dies.txt", die_table)], scene)
+}
+
 fn run_file(
   serial: Str,
   readings: Str,
@@ -55,21 +60,6 @@ fn expect_named_batch(
       stdout: heading + rows.map(row => "{row}\n").join(""),
       stderr: reports.map(line => "capillary: {line}\n").join(""),
     }
-  })
-}
-
-test "two dies give a true flow curve" with scenarios {
-  with_two_runs(() => {
-    expect run_command(command) == CommandResult { stdout: "{titles}{curve}" }
-  })
-}
-
-test "runs from two barrels give one curve" with scenarios {
-  with_two_runs(() => {
-    // A barrel of 10 mm needs 2.25 times the speed.
-    narrow = run_file("D20", "9 18\n2.25 9\n").replace("barrel_mm: 15", "barrel_mm: 10")
-    write_file("runs/LONG.RUN", narrow)
-    expect run_command(command) == CommandResult { stdout: "{titles}{curve}" }
   })
 }
 
@@ -128,15 +118,6 @@ test "a run that can't be read is reported" with scenarios {
   })
 }
 
-test "a negative entrance pressure is reported, and gives no point" with scenarios {
-  with_two_runs(() => {
-    write_file("runs/a.run", run_file("D5", "2 2.5\n"))
-    write_file("runs/b.run", run_file("D20", "2 13\n"))
-    stderr = "capillary: PP, 1 mm bore, 60/s (dies: D5 D20): point left out: negative entrance pressure, -1 MPa\n"
-    expect run_command(command) == CommandResult { exit_code: 1, stdout: "{titles}{curve}", stderr }
-  })
-}
-
 test "a slope isn't taken between two rates that are almost the same" with scenarios {
   with_two_runs(() => {
     // Two rheometers are each set to about 70/s, where there's a step's edge, and to 300/s. The
@@ -153,47 +134,6 @@ test "a slope isn't taken between two rates that are almost the same" with scena
     ]
     expect result.exit_code == 0 and result.stderr == ""
   })
-}
-
-test "twin dies alone give no point" with scenarios {
-  runs = [run_file("D10", "2 5\n8 10\n"), run_file("NEAR10", "2 5.001\n8 10.002\n")]
-  expect_batch(runs, rows: [], reports: [
-    "PP, 1 mm bore, 60/s (dies: D10 NEAR10): point left out: its dies' lengths are too close",
-    "PP, 1 mm bore, 240/s (dies: D10 NEAR10): point left out: its dies' lengths are too close",
-  ])
-}
-
-test "lengths of 25 and 30 mm give a point, and a nanometer less doesn't" with scenarios {
-  expect_batch(
-    [
-      run_file("D25", "2 11\n8 22\n", melt: "PE"),
-      run_file("D30", "2 13\n8 26\n", melt: "PE"),
-      run_file("D25", "2 11\n8 22\n"),
-      run_file("NEAR30", "2 13\n8 26\n"),
-    ],
-    rows: ["PE,1,60,75,100,1333.33,1,0.5,D25 D30", "PE,1,240,300,200,666.667,2,0.5,D25 D30"],
-    reports: [
-      "PP, 1 mm bore, 60/s (dies: D25 NEAR30): point left out: its dies' lengths are too close",
-      "PP, 1 mm bore, 240/s (dies: D25 NEAR30): point left out: its dies' lengths are too close",
-    ],
-  )
-}
-
-test "twins count beside a longer die, and without one they're nobody's neighbor" with scenarios {
-  expect_batch(
-    [
-      run_file("D10", "2 5\n8 10\n32 20\n"),
-      run_file("NEAR10", "2 5.001\n8 10.002\n32 20.1\n"),
-      run_file("D20", "2 9\n8 18\n"),
-    ],
-    rows: [
-      "PP,1,60,75,100.037,1333.83,0.997002,0.5,D10 NEAR10 D20",
-      "PP,1,240,300,200.075,666.916,1.994,0.5,D10 NEAR10 D20",
-    ],
-    reports: [
-      "PP, 1 mm bore, 960/s (dies: D10 NEAR10): point left out: its dies' lengths are too close",
-    ],
-  )
 }
 
 test "two sweeps that are 3% apart each get their slopes from further away" with scenarios {

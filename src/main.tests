@@ -118,180 +118,6 @@ test "a run that can't be read is reported" with scenarios {
   })
 }
 
-test "without a tolerance, a bad reading goes unnoticed" with scenarios {
-  expect_named_batch(
-    [
-      ("D5", run_file("D5", "2 3\n8 6\n32 12\n", melt: "PE")),
-      ("D10", run_file("D10", "2 5\n8 10\n32 20\n", melt: "PE")),
-      ("D20", run_file("D20", "2 9\n8 18\n32 36\n", melt: "PE")),
-      ("D30", run_file("D30", "2 13\n8 19.5\n32 52\n", melt: "PE")),
-    ],
-    tolerance: none,
-    rows: [
-      "PE,1,60,107.591,100,929.444,1,0.23965,D5 D10 D20 D30",
-      "PE,1,240,300,139.407,464.689,4.31356,0.5,D5 D10 D20 D30",
-      "PE,1,960,1035.64,400,386.233,4,0.76035,D5 D10 D20 D30",
-    ],
-    reports: [],
-  )
-}
-
-test "a bubble among four dies costs only its own reading" with scenarios {
-  expect_named_batch(
-    [
-      ("D5", run_file("D5", "2 3\n8 6\n32 12\n", melt: "PE")),
-      ("D10", run_file("D10", "2 5\n8 10\n32 20\n", melt: "PE")),
-      ("D20", run_file("D20", "2 9\n8 18\n32 36\n", melt: "PE")),
-      ("D30", run_file("D30", "2 13\n8 19.5\n32 52\n", melt: "PE")),
-    ],
-    tolerance: "2",
-    rows: [
-      "PE,1,60,75,100,1333.33,1,0.5,D5 D10 D20 D30,4,0,3.76271,0.205085",
-      "PE,1,240,300,200,666.667,2,0.5,D5 D10 D20,3,0,4.42857,0.4",
-      "PE,1,960,1200,400,333.333,4,0.5,D5 D10 D20 D30,4,0,3.76271,0.820339",
-    ],
-    reports: [
-      "D30.run: reading left out: 8 mm/min, 19.5 MPa, is 33.3333% off the line of the others",
-    ],
-  )
-}
-
-test "readings that fit all count, and a wide margin leaves nothing out" with scenarios {
-  expect_named_batch(
-    [
-      ("pe-D5", run_file("D5", "2 3.02\n8 5.97\n", melt: "PE")),
-      ("pe-D10", run_file("D10", "2 4.97\n8 10.05\n", melt: "PE")),
-      ("pe-D20", run_file("D20", "2 9.04\n8 17.9\n", melt: "PE")),
-      ("pe-D30", run_file("D30", "2 12.98\n8 26.1\n", melt: "PE")),
-      ("pp-D25", run_file("D25", "2 11\n8 22\n", melt: "PP")),
-      ("pp-D30", run_file("D30", "2 13\n8 26\n", melt: "PP")),
-    ],
-    tolerance: "2",
-    rows: [
-      "PE,1,60,74.8035,99.8898,1335.36,1.00966,0.503297,D5 D10 D20 D30,4,0.709341,3.76567,0.204993",
-      "PE,1,240,299.214,200.695,670.741,1.95983,0.503297,D5 D10 D20 D30,4,0.644825,3.75627,0.41079",
-      "PP,1,60,75,100,1333.33,1,0.5,D25 D30,2,,24,2.62",
-      "PP,1,240,300,200,666.667,2,0.5,D25 D30,2,,24,5.24",
-    ],
-    reports: [],
-  )
-}
-
-test "it doesn't guess among several suspects, or blame one that's on the others' line"
-    with scenarios {
-  expect_named_batch(
-    [
-      ("D5", run_file("D5", "2 3\n8 6\n32 12\n128 23.8\n512 48\n", melt: "PE")),
-      ("D10", run_file("D10", "2 5\n8 10\n32 20\n128 40.8\n512 80\n", melt: "PE")),
-      ("D20", run_file("D20", "2 9\n8 13.5\n32 36\n128 71\n512 144\n", melt: "PE")),
-      ("D30", run_file("D30", "2 13\n32 49.6\n128 102.4\n512 208\n", melt: "PE")),
-      ("D40", run_file("D40", "128 137.6\n", melt: "PE")),
-    ],
-    tolerance: "2",
-    rows: [
-      "PE,1,60,75,100,1333.33,1,0.5,D5 D10 D20 D30,4,0,3.76271,0.205085",
-      "PE,1,15360,19200,1600,83.3333,16,0.5,D5 D10 D20 D30,4,0,3.76271,3.28136",
-    ],
-    reports: [
-      "PE, 1 mm bore, 240/s (dies: D5 D10 D20): point left out: its readings don't lie on a line, worst miss 10.7143%",
-      "PE, 1 mm bore, 960/s (dies: D5 D10 D20 D30): point left out: its readings don't lie on a line, worst miss 3.38983%",
-      "PE, 1 mm bore, 3840/s (dies: D5 D10 D20 D30 D40): point left out: its readings don't lie on a line, worst miss 2.53168%",
-    ],
-  )
-}
-
-test "a miss of just the tolerance fits, and a pascal more doesn't" with scenarios {
-  expect_named_batch(
-    [
-      ("pe-D5", run_file("D5", "2 3\n8 6\n", melt: "PE")),
-      ("pe-D10", run_file("D10", "2 5\n8 10\n", melt: "PE")),
-      ("pe-D15", run_file("D15", "2 7.6\n8 14\n", melt: "PE")),
-      ("pp-D5", run_file("D5", "2 3\n8 6\n", melt: "PP")),
-      ("pp-D10", run_file("D10", "2 5\n8 10\n", melt: "PP")),
-      ("pp-D15", run_file("D15", "2 7.600001\n8 14\n", melt: "PP")),
-    ],
-    tolerance: "4",
-    rows: [
-      "PE,1,60,82.5767,115,1392.64,0.6,0.399183,D5 D10 D15,3,4,9.21739,0.429333",
-      "PE,1,240,330.307,200,605.497,2,0.399183,D5 D10 D15,3,0,10,0.826667",
-    ],
-    reports: [
-      "PP, 1 mm bore, 60/s (dies: D5 D10 D15): point left out: its readings don't lie on a line, worst miss 4.00001%",
-      "PP, 1 mm bore, 240/s (dies: D5 D10 D15): point left out: there's no other usable rate to take a slope from",
-    ],
-  )
-}
-
-test "a bad repeat is left out, and its die is still named for the good one" with scenarios {
-  expect_named_batch(
-    [
-      ("D5-a", run_file("D5", "2 3\n8 6\n", melt: "PE")),
-      ("D10-a", run_file("D10", "2 5\n8 10\n", melt: "PE")),
-      ("D20-a", run_file("D20", "2 9\n8 18\n", melt: "PE")),
-      ("D20-b", run_file("D20", "2.01 15\n8 18.1\n", melt: "PE")),
-    ],
-    tolerance: "2",
-    rows: [
-      "PE,1,60,74.8014,100,1336.87,1,0.503332,D5 D10 D20,3,0,4.42857,0.2",
-      "PE,1,240,299.206,200.926,671.531,1.97407,0.503332,D5 D10 D20,4,0.286474,4.65438,0.413852",
-    ],
-    reports: [
-      "D20-b.run: reading left out: 2.01 mm/min, 15 MPa, is 40% off the line of the others",
-    ],
-  )
-}
-
-test "the others may then be left out too, and both are reported" with scenarios {
-  expect_named_batch(
-    [
-      ("D5", run_file("D5", "2 3\n32 6\n128 24\n", melt: "PE")),
-      ("D20", run_file("D20", "2 9\n8 18\n32 36\n128 72\n", melt: "PE")),
-      ("D22", run_file("D22", "8 19.6\n32 40\n", melt: "PE")),
-      ("D23", run_file("D23", "8 20.4\n", melt: "PE")),
-      ("D30", run_file("D30", "2 13\n8 13\n32 30\n128 104\n", melt: "PE")),
-    ],
-    tolerance: "1",
-    rows: [
-      "PE,1,60,75,100,1333.33,1,0.5,D5 D20 D30,3,0,1.63158,0.0989474",
-      "PE,1,3840,4800,800,166.667,8,0.5,D5 D20 D30,3,0,1.63158,0.791579",
-    ],
-    reports: [
-      "D30.run: reading left out: 8 mm/min, 13 MPa, is 100% off the line of the others",
-      "D30.run: reading left out: 32 mm/min, 30 MPa, is 86.6667% off the line of the others",
-      "PE, 1 mm bore, 240/s (dies: D20 D22 D23): point left out: its dies' lengths are too close",
-      "PE, 1 mm bore, 960/s (dies: D5 D20 D22): point left out: negative entrance pressure, -4 MPa",
-    ],
-  )
-}
-
-test "a step whose readings aren't on a line is reported with its worst miss" with scenarios {
-  with_two_runs(() => {
-    write_file("runs/middle.run", run_file("D10", "1 5\n4 12\n"))
-    result = run_command("--tolerance 2 {command}")
-    expect result.exit_code == 1
-      and result.stderr.lines() == [
-        "capillary: PP, 1 mm bore, 30/s (dies: D5 D10 D20): point left out: there's no other usable rate to take a slope from",
-        "capillary: PP, 1 mm bore, 120/s (dies: D5 D10 D20): point left out: its readings don't lie on a line, worst miss 14.2857%",
-      ]
-  })
-}
-
-test "a bad reading's file is named like a run that's left out" with scenarios {
-  name = each("bubble.RUN", "two words.run", "line\nbreak.run")
-  with_two_runs(() => {
-    write_file("runs/middle.run", run_file("D10", "1 5\n4 10\n"))
-    write_file("runs/{name}", "")
-    refusal = run_command(command).stderr
-    (file, _) = refusal.cut_text(": run left out")
-
-    write_file("runs/{name}", run_file("D30", "1 13\n4 19.5\n"))
-    result = run_command("--tolerance 2 {command}")
-    expect result.exit_code == 1
-      and result.stderr
-        == "{file}: reading left out: 4 mm/min, 19.5 MPa, is 33.3333% off the line of the others\n"
-  })
-}
-
 // A run of PE, in a file that's named for its die.
 fn pe_run(serial: Str, readings: Str) -> (Text, Text) {
   (serial, run_file(serial, readings, bore: "1", melt: "PE"))
@@ -728,16 +554,6 @@ test "it can't start with a bad length" with scenarios {
     expect run_command("--length {length} {command}") == CommandResult {
       exit_code: 2,
       stderr: "capillary: bad length: it has to be SERIAL=L, where L is a number above 0, and given once for a die\n",
-    }
-  })
-}
-
-test "it can't start with a bad tolerance" with scenarios {
-  tolerance = each(" 100", " 0", " -2", " 2%", "=")
-  with_two_runs(() => {
-    expect run_command("--tolerance{tolerance} {command}") == CommandResult {
-      exit_code: 2,
-      stderr: "capillary: bad tolerance: it has to be a number above 0 and below 100\n",
     }
   })
 }

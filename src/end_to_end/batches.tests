@@ -88,3 +88,8 @@ pub fn expect_batch(
     stderr: reports.map(line => "capillary: {line}\n").join(""),
   }
 }
+
+// How a batch ends if it gives up with this report, before it has printed anything.
+pub fn cant_start(report: Str) -> CommandResult {
+  CommandResult { exit_code: 2, stderr: "capillary: {report}\n" }
+}

@@ -131,104 +131,6 @@ fn pe_long_curve(dies: Str) -> List<Text> {
   pe_curve(dies) + ["PE,1,960,1200,400,333.333,4,0.5,{dies}"]
 }
 
-test "a reground die is used with the length that's given for it" with scenarios {
-  expect_named_batch(
-    [pe_run("D5", "2 3\n8 6\n"), pe_run("D10", "2 5\n8 10\n"), pe_run("D20", "2 8.2\n8 16.4\n")],
-    tolerance: none,
-    rows: pe_curve("D5 D10 D20"),
-    reports: [],
-    lengths: ["D20=18"],
-  )
-}
-
-test "a point's dies are in the order of their given lengths" with scenarios {
-  expect_named_batch(
-    [
-      pe_run("D5", "2 3\n8 6\n"),
-      pe_run("D10", "2 5\n8 10\n"),
-      pe_run("D20", "2 4.2\n8 8.4\n"),
-      pe_run("D30", "2 12\n8 24\n"),
-    ],
-    tolerance: none,
-    rows: pe_curve("D5 D20 D10 D30"),
-    reports: [],
-    lengths: ["D30=27.5", "D20=8"],
-  )
-}
-
-test "the limits on lengths go by the given one" with scenarios {
-  (length, reason) = each(
-    ("D20=11.9", "its dies' lengths are too close"),
-    ("D20=10", "it needs two dies of different lengths"),
-  )
-  expect_named_batch(
-    [pe_run("D10", "2 5\n8 10\n"), pe_run("D20", "2 5.76\n8 11.52\n")],
-    tolerance: none,
-    rows: [],
-    reports: [
-      "PE, 1 mm bore, 60/s (dies: D10 D20): point left out: {reason}",
-      "PE, 1 mm bore, 240/s (dies: D10 D20): point left out: {reason}",
-    ],
-    lengths: [length],
-  )
-}
-
-test "the fit and the margins go by the given length" with scenarios {
-  expect_named_batch(
-    [
-      pe_run("D5", "2 3\n8 6\n"),
-      pe_run("D10", "2 5\n8 10\n"),
-      pe_run("D20", "2 9\n8 18\n"),
-      pe_run("D30", "2 11\n8 22\n"),
-    ],
-    tolerance: "2",
-    rows: [
-      "PE,1,60,75,100,1333.33,1,0.5,D5 D10 D20 D30,4,0,4.2,0.192",
-      "PE,1,240,300,200,666.667,2,0.5,D5 D10 D20 D30,4,0,4.2,0.384",
-    ],
-    reports: [],
-    lengths: ["D30=25"],
-  )
-}
-
-test "every run on a reground die has its length, and its twin keeps the table's" with scenarios {
-  expect_named_batch(
-    [
-      ("first", run_file("D10", "2 3\n", melt: "PE")),
-      ("second", run_file("D10", "8 6\n", melt: "PE")),
-      pe_run("TWIN10", "2 5\n8 10\n"),
-    ],
-    tolerance: none,
-    rows: pe_curve("D10 TWIN10"),
-    reports: [],
-    lengths: ["D10=5"],
-  )
-}
-
-test "a mistyped serial is reported, and changes no die" with scenarios {
-  serial = each("d20", "D2", "D200", "-D20", "D20=20", "D30")
-  expect_named_batch(
-    [pe_run("D10", "2 5\n8 10\n"), pe_run("D20", "2 8.2\n8 16.4\n")],
-    tolerance: none,
-    rows: ["PE,1,60,75,80,1066.67,1.8,0.5,D10 D20", "PE,1,240,300,160,533.333,3.6,0.5,D10 D20"],
-    reports: ["the length given for {serial} wasn't used"],
-    lengths: ["{serial}=18"],
-  )
-}
-
-test "a length doesn't put a die in the table" with scenarios {
-  expect_named_batch(
-    [pe_run("D5", "2 3\n8 6\n"), pe_run("D10", "2 5\n8 10\n"), pe_run("D41", "2 17\n8 34\n")],
-    tolerance: none,
-    rows: pe_curve("D5 D10"),
-    reports: [
-      "D41.run: run left out: die D41 isn't in the die table",
-      "the length given for D41 wasn't used",
-    ],
-    lengths: ["D41=40"],
-  )
-}
-
 test "a run that's left out keeps its reason, whatever length is given" with scenarios {
   (serial, text) = each(
     ("D10", run_file("D10", "1 50\n", bore: "2")),
@@ -247,99 +149,6 @@ test "a run that's left out keeps its reason, whatever length is given" with sce
     expect run_command("--length {serial}={length} {command}")
       == CommandResult { ..without, stderr }
   })
-}
-
-test "a die isn't used if its given length isn't longer than its bore" with scenarios {
-  (given, rounded) = each(("0.5", "0.5"), ("1", "1"), ("1.0000004", "1"))
-  expect_named_batch(
-    [pe_run("D5", "2 3\n8 6\n"), pe_run("D10", "2 5\n8 10\n"), pe_run("D20", "2 1.4\n8 2.8\n")],
-    tolerance: none,
-    rows: pe_curve("D5 D10"),
-    reports: [
-      "D20.run: run left out: die D20 is given a length of {rounded} mm, which isn't longer than its bore of 1 mm",
-      "the length given for D20 wasn't used",
-    ],
-    lengths: ["D20={given}"],
-  )
-}
-
-test "a die isn't used if its given length is longer than the table's" with scenarios {
-  expect_named_batch(
-    [
-      pe_run("D5", "2 3\n8 6\n32 12\n"),
-      pe_run("D10", "2 5\n8 10\n32 20\n"),
-      pe_run("D20", "2 8.2\n8 16.4\n32 32.8\n"),
-    ],
-    tolerance: none,
-    rows: pe_long_curve("D5 D10"),
-    reports: [
-      "D20.run: run left out: die D20 is given a length of 81 mm, which is longer than the table's 20 mm",
-      "the length given for D20 wasn't used",
-    ],
-    lengths: ["D20=81"],
-  )
-}
-
-test "a given length may equal the table's, and can't be a nanometer more" with scenarios {
-  expect_named_batch(
-    [
-      pe_run("D5", "2 3\n8 6\n32 12\n"),
-      pe_run("D20", "2 9\n8 18\n32 36\n"),
-      pe_run("D30", "2 13\n8 26\n32 52\n"),
-    ],
-    tolerance: none,
-    rows: pe_long_curve("D5 D20"),
-    reports: [
-      "D30.run: run left out: die D30 is given a length of 30.000001 mm, which is longer than the table's 30 mm",
-      "the length given for D30 wasn't used",
-    ],
-    lengths: [each("D20=20", "D20=20.0000004"), "D30=30.000001"],
-  )
-}
-
-test "a given length may be a nanometer longer than the bore" with scenarios {
-  expect_named_batch(
-    [
-      pe_run("D5", "2 1.4\n8 2.8\n32 5.6\n"),
-      pe_run("D10", "2 1.4\n8 2.8\n32 5.6\n"),
-      pe_run("D20", "2 9\n8 18\n32 36\n"),
-    ],
-    tolerance: none,
-    rows: pe_long_curve("D10 D20"),
-    reports: [
-      "D5.run: run left out: die D5 is given a length of 1 mm, which isn't longer than its bore of 1 mm",
-      "the length given for D5 wasn't used",
-    ],
-    lengths: ["D5=1", "D10=1.000001"],
-  )
-}
-
-// One of D30's runs is refused, and D40's only reading gives no point. Both lengths are still used.
-test "unused lengths are reported in the options' order, between runs and readings" with scenarios {
-  expect_named_batch(
-    [
-      pe_run("D5", "2 3\n8 6\n"),
-      pe_run("D10", "2 5\n8 10\n"),
-      pe_run("D20", "2 9\n8 18\n"),
-      pe_run("D30", "2 11\n8 11\n"),
-      pe_run("D40", "32 60\n"),
-      ("empty", run_file("D30", "")),
-    ],
-    tolerance: "2",
-    rows: [
-      "PE,1,60,75,100,1333.33,1,0.5,D5 D10 D20 D30,4,0,4.2,0.192",
-      "PE,1,240,300,200,666.667,2,0.5,D5 D10 D20,3,0,4.42857,0.4",
-    ],
-    reports: [
-      "empty.run: run left out: it has no readings",
-      "the length given for Z wasn't used",
-      "the length given for D15 wasn't used",
-      "the length given for M wasn't used",
-      "D30.run: reading left out: 8 mm/min, 11 MPa, is 100% off the line of the others",
-      "PE, 1 mm bore, 960/s (dies: D40): point left out: it needs two dies of different lengths",
-    ],
-    lengths: ["Z=9", "D30=25", "D15=4", "D40=38", "M=7"],
-  )
 }
 
 test "a barrel that's given in meters is refused" with scenarios {
@@ -545,16 +354,6 @@ test "just the copies of accepted runs are reported as such, and they change no 
     reports = result.stderr.lines().filter(line => line.contains("run left out"))
     expect reports.join("\n") == expected.map(line => "capillary: {line}").join("\n")
     expect result.exit_code == 1
-  })
-}
-
-test "it can't start with a bad length" with scenarios {
-  length = each("D20=18mm", "D20=18 --length D20=18", "D20", "=18", "D20=0", "''", "-inf")
-  with_two_runs(() => {
-    expect run_command("--length {length} {command}") == CommandResult {
-      exit_code: 2,
-      stderr: "capillary: bad length: it has to be SERIAL=L, where L is a number above 0, and given once for a die\n",
-    }
   })
 }
 

@@ -18,6 +18,8 @@ import ../main { on_machine }
 const titles = "melt,bore_mm,apparent_rate_per_s,true_rate_per_s,wall_stress_kpa,viscosity_pa_s,entrance_pressure_mpa,power_law_slope,dies"
 const certainty_titles = "readings,worst_miss_pct,wall_stress_margin_pct,entrance_margin_mpa"
 
+pub const three_speeds: [F64] = [2, 8, 32]
+
 // A file in the folder of runs.
 pub data File { name: Text, contents: List<u8> }
 

@@ -1,6 +1,6 @@
 // Which readings are combined, and when a step gives a point.
 import server/scenarios
-import ./batches { expect_batch, run, usual_rows }
+import ./batches { expect_batch, run, three_speeds, usual_rows }
 
 with scenarios
 
@@ -51,7 +51,7 @@ test "a negative entrance pressure is reported, and gives no point" {
 
 test "a step needs two lengths, and a pressure that rises with length" {
   expect_batch(
-    [run("D5", [2, 8, 32], off_line: [(4, 5)]), run("D20", off_line: [(4, 5)])],
+    [run("D5", three_speeds, off_line: [(4, 5)]), run("D20", off_line: [(4, 5)])],
     rows: usual_rows("D5 D20"),
     reports: [
       "PE, 1 mm bore, 120/s (dies: D5 D20): point left out: pressure doesn't rise with the die's length",
@@ -81,7 +81,7 @@ test "lengths of 25 and 30 mm give a point, and a nanometer less doesn't" {
 test "twins count beside a longer die, and without one they're nobody's neighbor" {
   expect_batch(
     [
-      run("D10", [2, 8, 32]),
+      run("D10", three_speeds),
       run("NEAR10", off_line: [(2, 5.001), (8, 10.002), (32, 20.1)]),
       run("D20"),
     ],

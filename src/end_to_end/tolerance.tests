@@ -1,16 +1,15 @@
 // What --tolerance leaves out, and the columns that it adds.
 import server/scenarios
-import ./batches { File, cant_start, correct, expect_batch, file, run }
+import ./batches { File, cant_start, correct, expect_batch, file, run, three_speeds }
 
 with scenarios
 
 fn four_dies_with_a_bubble() -> List<File> {
-  speeds: [F64] = [2, 8, 32]
   [
-    run("D5", speeds),
-    run("D10", speeds),
-    run("D20", speeds),
-    run("D30", speeds, off_line: [(8, 19.5)]),
+    run("D5", three_speeds),
+    run("D10", three_speeds),
+    run("D20", three_speeds),
+    run("D30", three_speeds, off_line: [(8, 19.5)]),
   ]
 }
 

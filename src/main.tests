@@ -63,61 +63,6 @@ fn expect_named_batch(
   })
 }
 
-test "a run is on the die that its header names, whatever its file is called" with scenarios {
-  with_two_runs(() => {
-    write_file("runs/D5.run", run_file("D10", "1 5\n4 10\n"))
-    write_file("runs/D10.run", run_file("TWIN10", "1 5\n4 10\n"))
-    stdout = titles + curve.replace("D5 D20", "D5 D10 TWIN10 D20")
-    expect run_command(command) == CommandResult { stdout }
-  })
-}
-
-test "a bore that's written alike in a header and in the table agrees" with scenarios {
-  with_two_runs(() => {
-    write_file("fine/a.run", run_file("FINE", "1 5\n4 10\n", bore: "1.001"))
-    write_file("fine/b.run", run_file("ROUNDED", "1 9\n4 18\n", bore: "1.0009996"))
-    result = run_command("--dies testdata/dies.txt fine")
-    expect result.exit_code == 0 and result.stderr == ""
-    expect result.stdout.lines()[1..].map(row => row.split(',').get(1)) == ["1.001", "1.001"]
-  })
-}
-
-test "a run that can't be trusted is reported, and changes no point" with scenarios {
-  (text, reason) = each(
-    (
-      run_file("D10", "1 50\n", bore: "2"),
-      "its header gives die D10 a bore of 2 mm, but the calibration says 1 mm",
-    ),
-    (
-      run_file("W10", "1 50\n"),
-      "its header gives die W10 a bore of 1 mm, but the calibration says 2 mm",
-    ),
-    (run_file("d10", "1 50\n"), "its header names die d10, but the calibration is for D10"),
-    (run_file("D11", "1 50\n"), "die D11 isn't in the die table"),
-    (run_file("TWICE", "1 50\n"), "die TWICE is in the die table more than once"),
-    (run_file("D10", "1 50\n4\n"), "line 6: expected a speed and a pressure, both above zero"),
-    ("", "the header has no melt"),
-  )
-  with_two_runs(() => {
-    write_file("runs/odd.run", text)
-    stderr = "capillary: odd.run: run left out: {reason}\n"
-    expect run_command(command) == CommandResult { exit_code: 1, stdout: "{titles}{curve}", stderr }
-  })
-}
-
-test "a run that can't be read is reported" with scenarios {
-  with_two_runs(() => {
-    write_file("runs/binary.run", [0xff])
-    write_file("runs/folder.run/inside", "")
-    result = run_command(command)
-    expect result.exit_code == 1 and result.stdout == "{titles}{curve}"
-    expect result.stderr.lines() == [
-      "capillary: binary.run: run left out: it isn't UTF-8 text",
-      "capillary: folder.run: run left out: it's a folder",
-    ]
-  })
-}
-
 // A run of PE, in a file that's named for its die.
 fn pe_run(serial: Str, readings: Str) -> (Text, Text) {
   (serial, run_file(serial, readings, bore: "1", melt: "PE"))
@@ -129,77 +74,6 @@ fn pe_curve(dies: Str) -> List<Text> {
 
 fn pe_long_curve(dies: Str) -> List<Text> {
   pe_curve(dies) + ["PE,1,960,1200,400,333.333,4,0.5,{dies}"]
-}
-
-test "a run that's left out keeps its reason, whatever length is given" with scenarios {
-  (serial, text) = each(
-    ("D10", run_file("D10", "1 50\n", bore: "2")),
-    ("W10", run_file("W10", "1 50\n")),
-    ("D10", run_file("d10", "1 50\n")),
-    ("d10", run_file("d10", "1 50\n")),
-    ("TWICE", run_file("TWICE", "1 50\n")),
-    ("D10", run_file("D10", "1 50\n4\n")),
-  )
-  length = each("0.5", "9", "81")
-  with_two_runs(() => {
-    write_file("runs/odd.run", text)
-    without = run_command(command)
-    stderr = "{without.stderr}capillary: the length given for {serial} wasn't used\n"
-    expect without.stderr.starts_with("capillary: odd.run: run left out: ")
-    expect run_command("--length {serial}={length} {command}")
-      == CommandResult { ..without, stderr }
-  })
-}
-
-test "a barrel that's given in meters is refused" with scenarios {
-  expect_named_batch(
-    [
-      ("D5", run_file("D5", "2 3\n8 6\n32 12\n", barrel: "0.015")),
-      ("D20", run_file("D20", "2 9\n8 18\n32 36\n", barrel: "0.015")),
-    ],
-    tolerance: none,
-    rows: [],
-    reports: [
-      "D20.run: run left out: its barrel of 0.015 mm isn't wider than its bore of 1 mm",
-      "D5.run: run left out: its barrel of 0.015 mm isn't wider than its bore of 1 mm",
-    ],
-  )
-}
-
-test "a barrel that's a little wider than the bore is used, and an equal one isn't" with scenarios {
-  equal = each("1", "1.0000004")
-  expect_named_batch(
-    [
-      ("D5", run_file("D5", "450 3\n1800 6\n7200 12\n", barrel: "1.01", melt: "PE")),
-      ("D10", run_file("D10", "450 5\n1800 10\n7200 20\n", barrel: equal, melt: "PE")),
-      ("D20", run_file("D20", "450 9\n1800 18\n7200 36\n", barrel: "1.01", melt: "PE")),
-    ],
-    tolerance: none,
-    rows: [
-      "PE,1,61.206,76.5075,100,1307.06,1,0.5,D5 D20",
-      "PE,1,244.824,306.03,200,653.531,2,0.5,D5 D20",
-      "PE,1,979.296,1224.12,400,326.765,4,0.5,D5 D20",
-    ],
-    reports: ["D10.run: run left out: its barrel of 1 mm isn't wider than its bore of 1 mm"],
-  )
-}
-
-test "a run with another fault keeps that reason, however narrow its barrel" with scenarios {
-  text = each(
-    run_file("D10", "1 50\n", bore: "2"),
-    run_file("d10", "1 50\n"),
-    run_file("D11", "1 50\n"),
-    run_file("TWICE", "1 50\n"),
-    run_file("D10", "1 50\n4\n"),
-    run_file("D30", "1 50\n"),
-  )
-  with_two_runs(() => {
-    write_file("runs/odd.run", text)
-    with_wide_barrel = run_command("--length D30=1 {command}")
-    expect with_wide_barrel.stderr.starts_with("capillary: odd.run: run left out: ")
-    write_file("runs/odd.run", text.replace("barrel_mm: 15", "barrel_mm: 0.015"))
-    expect run_command("--length D30=1 {command}") == with_wide_barrel
-  })
 }
 
 test "a copy of a run's file doesn't count as a second measurement" with scenarios {

@@ -11,7 +11,7 @@
 //          2   60     3    5    9   13
 //          8  240     6   10   18   26
 //         32  960    12   20   36   52
-import server/scenarios { CommandResult, run_command }
+import server/scenarios { CommandResult, run_command, write_file }
 import ../lab
 import ../main { on_machine }
 
@@ -64,14 +64,19 @@ pub fn usual_rows(dies: Str, count: Size = 2, melt: Str = "PE") -> List<Text> {
   values[..count].map(row => "{melt},1,{row},0.5,{dies}")
 }
 
-// Corrects a folder of these files.
+// Runs a test's own commands, on a machine that has dies.txt and these files in the folder runs.
+pub fn with_files(files: [File], die_table: [u8] = lab.dies_txt, scene: fn()) {
+  on_machine(() => {
+    write_file("dies.txt", die_table)
+    for each in files { write_file("runs/{each.name}", each.contents) }
+    scene()
+  })
+}
+
+// Corrects a folder of these files, for a test that compares batches or checks part of one.
 pub fn correct(files: [File], options: Str = "", die_table: [u8] = lab.dies_txt) -> CommandResult {
   var result = CommandResult {}
-  on_machine(die_table, () => {
-    for each in files { scenarios.write_file("runs/{each.name}", each.contents) }
-    result = run_command("--dies dies.txt {options} runs")
-  })
-
+  with_files(files, die_table, () => { result = run_command("--dies dies.txt {options} runs") })
   result
 }
 

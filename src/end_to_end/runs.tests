@@ -58,6 +58,17 @@ test "a run that can't be read is reported" {
   )
 }
 
+test "a header has to have its die's bore, and spell its serial as the table does" {
+  expect_batch(
+    [run("D5"), run("D10", bore: 2, name: "b.run"), run("d10", name: "c.run"), run("D20")],
+    rows: usual_rows("D5 D20"),
+    reports: [
+      "b.run: run left out: its header gives die D10 a bore of 2 mm, but the calibration says 1 mm",
+      "c.run: run left out: its header names die d10, but the calibration is for D10",
+    ],
+  )
+}
+
 // A run called odd.run, whose pressures would spoil both of the usual rows.
 fn odd_run(serial: Str, bore: F64 = 1) -> File {
   run(serial, [], off_line: [(2, 50), (8, 60)], bore: bore, name: "odd.run")

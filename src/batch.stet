@@ -4,12 +4,9 @@ import io
 import ./calibrations { Calibrations, was_looked_up }
 import ./die_table { Die }
 import ./lengths { Lengths, is_as_given }
-import ./report { millimeters }
+import ./refusals { Refusal }
 import ./runs { Header, Run }
 import ./samples { Sample }
-
-// Why a run is left out of the batch.
-pub data Refusal { reason: Text }
 
 // The runs that have been accepted so far, each with the name of its file.
 pub type Accepted = Map<Run, Text>
@@ -30,37 +27,6 @@ pub fn run_names(folder: Path) -> List<Text> {
 }
 
 pub fn run_path(folder: Path, name: Str) -> Path { "{folder}/{name}" }
-
-fn explain_lookup(problem: calibrations.Problem, serial: Str) -> Text {
-  match problem {
-    :not_listed => "die {serial} isn't in the die table"
-    :listed_twice => "die {serial} is in the die table more than once"
-    :impossible => "die {serial} is calibrated with a bore that isn't between zero and its length"
-    :crashed => "the die-table library crashed on die {serial}, or couldn't reload after a crash"
-  }
-}
-
-fn explain_mismatch(mismatch: samples.Mismatch, header: Header) -> Text {
-  match mismatch {
-    :serial(listed) => "its header names die {header.serial}, but the calibration is for {listed}"
-    :bore(listed) => {
-      claimed = "its header gives die {header.serial} a bore of {millimeters(header.bore)} mm"
-      "{claimed}, but the calibration says {millimeters(listed)} mm"
-    }
-    :too_short(length) => {
-      given = "die {header.serial} is given a length of {millimeters(length)} mm"
-      "{given}, which isn't longer than its bore of {millimeters(header.bore)} mm"
-    }
-    :narrow_barrel => {
-      barrel = "its barrel of {millimeters(header.barrel)} mm"
-      "{barrel} isn't wider than its bore of {millimeters(header.bore)} mm"
-    }
-    :too_long(length, listed) => {
-      given = "die {header.serial} is given a length of {millimeters(length)} mm"
-      "{given}, which is longer than the table's {millimeters(listed)} mm"
-    }
-  }
-}
 
 // Whether a sample is on the die that's known by its serial, with any length that's given for it.
 pub spec fn is_on_its_die(sample: Sample, known: Map<Text, Die>, given: Lengths) -> Bool {
@@ -158,17 +124,12 @@ pub fn read_samples(
     (old dies.known).get(serial) == die or was_looked_up(serial, die)
   }
 
-  text = io.read_text(file) catch e { fail Refusal { reason: "{e.reason}" } }
-  run = runs.parse(text) catch e { fail Refusal { reason: e.message() } }
+  text = io.read_text(file) catch e { fail Refusal.unreadable(e.reason) }
+  run = runs.parse(text) catch mistake { fail Refusal.malformed(mistake) }
   serial = run.header.serial
-  die = dies.find(serial) catch e { fail Refusal { reason: explain_lookup(e, serial) } }
-  run_samples = samples.of_run(name, run, die, given) catch e {
-    fail Refusal { reason: explain_mismatch(e, run.header) }
-  }
-
-  if accepted.get(run) is some(original) {
-    fail Refusal { reason: "it has the same header and readings as {original}" }
-  }
+  die = dies.find(serial) catch problem { fail Refusal.no_die(serial, problem) }
+  run_samples = samples.of_run(name, run, die, given)
+  if accepted.get(run) is some(original) { fail Refusal.copy_of(original) }
 
   accepted[run] = name
   run_samples

@@ -405,7 +405,7 @@ fn expect_model(
         barrel.diameter,
         given,
       )
-    ) catch :too_long(_, _) {
+    ) catch :too_long(_, _, _) {
       none
     }
   })

@@ -148,8 +148,8 @@ fn correct_folder(
     }
   }
 
-  claim after batch.read_samples(_, _, _, _, _) failed refusal {
-    any warn(message) returned _ { message.ends_with(refusal.reason) }
+  claim after batch.read_samples(_, name, _, _, _) failed refusal {
+    warn(report.refused_run(name, refusal)) called
   }
 
   // If the folder has a run, it goes on to print, however many runs are refused.
@@ -191,7 +191,7 @@ fn correct_folder(
 
     file = batch.run_path(folder, name)
     run_samples = batch.read_samples(file, name, given, edit dies, edit accepted) catch refusal {
-      warn("{name}: run left out: {refusal.reason}")
+      warn(report.refused_run(name, refusal))
       is_complete = false
       continue
     }

@@ -3,9 +3,12 @@
 import csv
 import printf
 import ./bagley { Point }
+import ./calibrations
 import ./curves { BadReading, Omission, Reason }
 import ./die_table { Die, Millimeters }
 import ./rabinowitsch { Corrected }
+import ./refusals { Refusal }
+import ./runs
 import ./tolerances { Tolerance }
 
 table Column {
@@ -30,7 +33,7 @@ table CertaintyColumn {
 
 fn number(value: F64) -> Text { printf.format_double(value, 'g', 6) }
 
-pub fn millimeters(length: Millimeters) -> Text { length.text().without_trailing_zeros() }
+fn millimeters(length: Millimeters) -> Text { length.text().without_trailing_zeros() }
 
 // A serial has no spaces, since the die table is split at them.
 fn serials(dies: [Die]) -> Text { dies.map(die => die.serial).join(" ") }
@@ -116,7 +119,59 @@ pub fn sheet(points: [Corrected], tolerance: Tolerance? = none) -> Text {
   writer.take_text()
 }
 
-fn explain(reason: Reason) -> Text {
+fn explain_mistake(mistake: runs.Mistake) -> Text {
+  match mistake {
+    :unknown_field(line) => "line {line}: a header has only melt, serial, bore_mm and barrel_mm"
+    :repeated(line, field) => "line {line}: {field.name} is given twice"
+    :late_field(line) => "line {line}: the header has to come before the readings"
+    :bad_reading(line) => "line {line}: expected a speed and a pressure, both above zero"
+    :missing(field) => "the header has no {field.name}"
+    :not_a_diameter(field) => "{field.name} isn't a number above zero"
+    :no_readings => "it has no readings"
+  }
+}
+
+fn explain_lookup(problem: calibrations.Problem, serial: Str) -> Text {
+  match problem {
+    :not_listed => "die {serial} isn't in the die table"
+    :listed_twice => "die {serial} is in the die table more than once"
+    :impossible => "die {serial} is calibrated with a bore that isn't between zero and its length"
+    :crashed => "the die-table library crashed on die {serial}, or couldn't reload after a crash"
+  }
+}
+
+fn explain_refusal(refusal: Refusal) -> Text {
+  match refusal {
+    :unreadable(reason) => "{reason}"
+    :malformed(mistake) => explain_mistake(mistake)
+    :no_die(serial, problem) => explain_lookup(problem, serial)
+    :wrong_serial(in_header, listed) =>
+      "its header names die {in_header}, but the calibration is for {listed}"
+    :wrong_bore(serial, in_header, listed) => {
+      claimed = "its header gives die {serial} a bore of {millimeters(in_header)} mm"
+      "{claimed}, but the calibration says {millimeters(listed)} mm"
+    }
+    :too_short(serial, length, bore) => {
+      given = "die {serial} is given a length of {millimeters(length)} mm"
+      "{given}, which isn't longer than its bore of {millimeters(bore)} mm"
+    }
+    :narrow_barrel(barrel, bore) =>
+      "its barrel of {millimeters(barrel)} mm isn't wider than its bore of {millimeters(bore)} mm"
+    :too_long(serial, length, listed) => {
+      given = "die {serial} is given a length of {millimeters(length)} mm"
+      "{given}, which is longer than the table's {millimeters(listed)} mm"
+    }
+    :copy_of(original) => "it has the same header and readings as {original}"
+  }
+}
+
+pub fn refused_run(name: Str, refusal: Refusal) -> Text {
+  claim result.starts_with("{name}: run left out: ") and result.ends_with(explain_refusal(refusal))
+
+  "{name}: run left out: {explain_refusal(refusal)}"
+}
+
+fn explain_omission(reason: Reason) -> Text {
   match reason {
     :bagley(:one_length) => "it needs two dies of different lengths"
     :bagley(:close_lengths) => "its dies' lengths are too close"
@@ -148,7 +203,7 @@ pub fn omission(omission: Omission) -> Text {
   rate = number(bagley.mean_rate(omission.samples))
   dies = serials(bagley.dies_of(omission.samples))
   place = "{condition.melt}, {millimeters(condition.bore)} mm bore, {rate}/s (dies: {dies})"
-  "{place}: point left out: {explain(omission.reason)}"
+  "{place}: point left out: {explain_omission(omission.reason)}"
 }
 
 pub fn unused_length(serial: Str) -> Text { "the length given for {serial} wasn't used" }

@@ -84,3 +84,18 @@ test "a point that's left out says where it is, and why" {
   ]
   expect omissions(flat)[0] == "{place} wall stress doesn't rise with the shear rate"
 }
+
+test "a mistake says where it is" {
+  (rest, message) = each(
+    ("colour: red", "line 5: a header has only melt, serial, bore_mm and barrel_mm"),
+    ("bore_mm: 2", "line 5: bore_mm is given twice"),
+    ("1 1\nmelt: PE", "line 6: the header has to come before the readings"),
+    ("", "it has no readings"),
+  )
+  header = "melt: PP\nserial: D5\nbore_mm: 1\nbarrel_mm: 15\n"
+  expect runs.parse("{header}{rest}") fails mistake and explain_mistake(mistake) == message
+}
+
+test "a diameter that isn't a number is named" {
+  expect explain_mistake(:not_a_diameter(:barrel_mm)) == "barrel_mm isn't a number above zero"
+}

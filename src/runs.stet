@@ -32,18 +32,6 @@ pub type Mistake =
   | not_a_diameter(Field)
   | no_readings
 
-pub fn Mistake.message(self) -> Text {
-  match self {
-    :unknown_field(line) => "line {line}: a header has only melt, serial, bore_mm and barrel_mm"
-    :repeated(line, field) => "line {line}: {field.name} is given twice"
-    :late_field(line) => "line {line}: the header has to come before the readings"
-    :bad_reading(line) => "line {line}: expected a speed and a pressure, both above zero"
-    :missing(field) => "the header has no {field.name}"
-    :not_a_diameter(field) => "{field.name} isn't a number above zero"
-    :no_readings => "it has no readings"
-  }
-}
-
 // Reads a positive number in millionths. It rounds as die_table.c does, so that a bore which is
 // written alike in a header and in the die table always agrees.
 pub fn parse_millionths(text: Str) -> Millionths? {

@@ -72,16 +72,6 @@ test "a run reads the same however each of its lines ends" (endings: [Ending; 9]
   expect parse("{text}oops") fails :bad_reading(10)
 }
 
-test "a mistake says where it is" {
-  (rest, message) = each(
-    ("colour: red", "line 5: a header has only melt, serial, bore_mm and barrel_mm"),
-    ("bore_mm: 2", "line 5: bore_mm is given twice"),
-    ("1 1\nmelt: PE", "line 6: the header has to come before the readings"),
-    ("", "it has no readings"),
-  )
-  expect parse("{header}{rest}") fails mistake and mistake.message() == message
-}
-
 test "a damaged run is read or refused, without a panic" (position: u16, new_byte: u8?) {
   var bytes = copy "{header}2 3.61\n50 12\n".bytes
   index = Int(position) % bytes.size

@@ -3,6 +3,7 @@
 import math { pi }
 import ./die_table { Die, Millimeters }
 import ./lengths { Lengths, is_as_given }
+import ./refusals { Refusal }
 import ./runs { Diameter, Header, Reading, Run, Speed }
 
 const steps_per_decade = 100.0
@@ -25,15 +26,6 @@ pub type Sample {
 pub data Condition { melt: Text, bore: Millimeters, step: Int }
 pub Condition is Ordered
 
-// Why a run can't be on its die. The first that applies is given.
-pub type Mismatch =
-  | serial(Text)            // The calibration has this serial, and the header doesn't.
-  | bore(Millimeters)       // The calibration has this bore, and the header doesn't.
-  | too_short(Millimeters)  // The die is given this length, which isn't longer than its bore.
-  | narrow_barrel           // The barrel isn't wider than the bore.
-  // The die is given a length that's longer than the table's.
-  | too_long(given: Millimeters, listed: Millimeters)
-
 pub fn of_run(name: Str, run: Run, listed: Die, given: Lengths = Map()) -> List<Sample> {
   proved require 0 < listed.bore < listed.length
   spec disagrees = run.header.serial != listed.serial or run.header.bore != listed.bore
@@ -43,17 +35,31 @@ pub fn of_run(name: Str, run: Run, listed: Die, given: Lengths = Map()) -> List<
   claim fails == (disagrees or is_too_short or is_narrow or is_too_long)
 
   // A header that disagrees is refused for that, whatever its barrel or the given length.
-  claim if fails mismatch {
-    match mismatch {
-      :serial(serial) => serial == listed.serial and run.header.serial != serial
-      :bore(bore) => run.header.serial == listed.serial and bore == listed.bore and disagrees
-      :too_short(length) => not disagrees and is_too_short and given.get(listed.serial) == length
-      :narrow_barrel => not disagrees and not is_too_short and is_narrow
-      :too_long(length, limit) => not disagrees
+  claim if fails refusal {
+    match refusal {
+      :wrong_serial(in_header, serial) =>
+        in_header == run.header.serial and serial == listed.serial and in_header != serial
+      :wrong_bore(serial, in_header, bore) => serial == run.header.serial == listed.serial
+        and in_header == run.header.bore
+        and bore == listed.bore
+        and in_header != bore
+      :too_short(serial, length, bore) => not disagrees
+        and serial == listed.serial
+        and given.get(serial) == length
+        and bore == listed.bore
+        and length <= bore
+      :narrow_barrel(barrel, bore) => not disagrees
+        and not is_too_short
+        and barrel == run.header.barrel
+        and bore == listed.bore
+        and barrel <= bore
+      :too_long(serial, length, limit) => not disagrees
         and not is_narrow
-        and given.get(listed.serial) == length
+        and serial == listed.serial
+        and given.get(serial) == length
         and limit == listed.length
         and limit < length
+      :unreadable(_) | :malformed(_) | :no_die(_, _) | :copy_of(_) => false
     }
   }
 
@@ -65,16 +71,17 @@ pub fn of_run(name: Str, run: Run, listed: Die, given: Lengths = Map()) -> List<
     }
   }
 
-  if run.header.serial != listed.serial { fail Mismatch.serial(listed.serial) }
-  if run.header.bore != listed.bore { fail Mismatch.bore(listed.bore) }
-  die = Die { ..listed, length: given.get(listed.serial) else listed.length }
-  if die.length <= die.bore { fail Mismatch.too_short(die.length) }
-  if run.header.barrel <= die.bore { fail Mismatch.narrow_barrel }
-  if die.length > listed.length { fail Mismatch.too_long(die.length, listed.length) }
+  Header { serial, bore, barrel, .. } = run.header
+  if serial != listed.serial { fail Refusal.wrong_serial(serial, listed.serial) }
+  if bore != listed.bore { fail Refusal.wrong_bore(serial, bore, listed.bore) }
+  die = Die { ..listed, length: given.get(serial) else listed.length }
+  if die.length <= bore { fail Refusal.too_short(serial, die.length, bore) }
+  if barrel <= bore { fail Refusal.narrow_barrel(barrel, bore) }
+  if die.length > listed.length { fail Refusal.too_long(serial, die.length, listed.length) }
 
   setup = Frozen.of(Setup { name, header: run.header, die })
   run.readings.map(reading => {
-    rate = apparent_rate(reading.speed, run.header.barrel, run.header.bore)
+    rate = apparent_rate(reading.speed, barrel, bore)
     Sample { setup, reading, step: nearest_step(rate) }
   })
 }

@@ -12,8 +12,15 @@ test "each reading of a run becomes a sample" {
 }
 
 test "a die that disagrees with the header is refused" {
-  expect of_run("a.run", run, Die { serial: "a5", bore: 1, length: 5 }) fails :serial("a5")
-  expect of_run("a.run", run, Die { serial: "A5", bore: 1.000001, length: 5 }) fails :bore(1.000001)
+  expect of_run("a.run", run, Die { serial: "a5", bore: 1, length: 5 }) fails :wrong_serial(
+    "A5",
+    "a5",
+  )
+  expect of_run("a.run", run, Die { serial: "A5", bore: 1.000001, length: 5 }) fails :wrong_bore(
+    "A5",
+    1,
+    1.000001,
+  )
 }
 
 test "a given length replaces its own die's, and no other's" {
@@ -29,19 +36,27 @@ test "a given length replaces its own die's, and no other's" {
 test "a given length has to be longer than the bore" {
   length: Millimeters = each(0.000001, 0.5, 1)
   listed = Die { serial: "A5", bore: 1, length: 5 }
-  expect of_run("a.run", run, listed, Map.of_pairs([("A5", length)])) fails :too_short(length)
+  expect of_run("a.run", run, listed, Map.of_pairs([("A5", length)])) fails :too_short(
+    "A5",
+    length,
+    1,
+  )
 }
 
 test "a given length can't be longer than the table's" {
   length: Millimeters = each(5.000001, 6)
   listed = Die { serial: "A5", bore: 1, length: 5 }
-  expect of_run("a.run", run, listed, Map.of_pairs([("A5", length)])) fails :too_long(length, 5)
+  expect of_run("a.run", run, listed, Map.of_pairs([("A5", length)])) fails :too_long(
+    "A5",
+    length,
+    5,
+  )
 }
 
 test "a narrow barrel is reported before a length that's too long" {
   narrow = Run { ..run, header: Header { ..run.header, barrel: 1 } }
   listed = Die { serial: "A5", bore: 1, length: 5 }
-  expect of_run("a.run", narrow, listed, Map.of_pairs([("A5", 6)])) fails :narrow_barrel
+  expect of_run("a.run", narrow, listed, Map.of_pairs([("A5", 6)])) fails :narrow_barrel(1, 1)
 }
 
 test "the apparent rate is 32 Q over pi times the bore cubed" {

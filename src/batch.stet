@@ -32,7 +32,11 @@ pub fn run_path(folder: Path, name: Str) -> Path { "{folder}/{name}" }
 pub spec fn is_on_its_die(sample: Sample, known: Map<Text, Die>, given: Lengths) -> Bool {
   known.get(sample.setup.header.serial) is some(listed)
     and is_as_given(sample.setup.die, listed, given)
-    and sample.setup.die.length <= listed.length
+}
+
+// Grinding only takes length away, so no die can be longer than the table says.
+pub spec fn is_within_listed_length(sample: Sample, known: Map<Text, Die>) -> Bool {
+  known.get(sample.setup.header.serial) is some(listed) and sample.setup.die.length <= listed.length
 }
 
 spec fn is_same_measurement(a: [Sample], b: [Sample]) -> Bool {
@@ -87,7 +91,9 @@ pub fn read_samples(
 ) -> List<Sample> {
   claim if succeeds {
     every sample in result {
-      sample.setup.name == name and is_on_its_die(sample, dies.known, given)
+      sample.setup.name == name
+        and is_on_its_die(sample, dies.known, given)
+        and is_within_listed_length(sample, dies.known)
     }
   }
 

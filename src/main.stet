@@ -182,6 +182,7 @@ fn correct_folder(
 
     invariant every serial, die in dies.known { was_looked_up(serial, die) }
     invariant every sample in samples { batch.is_on_its_die(sample, dies.known, given) }
+    invariant every sample in samples { batch.is_within_listed_length(sample, dies.known) }
 
     invariant batch.were_accepted(accepted)
     invariant batch.are_all_different(batch.read_samples.calls.map(call => call.result))

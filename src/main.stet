@@ -5,36 +5,11 @@ import cli
 import io
 import system
 import ./batch
-import ./calibrations { Calibrations, was_looked_up }
+import ./calibrations { Calibrations }
 import ./curves
-import ./die_table { Die }
-import ./lengths { Lengths, is_as_given }
-import ./report
-import ./runs { Run }
-import ./samples { Sample }
+import ./lengths { Lengths }
+import ./report { warn }
 import ./tolerances { Tolerance }
-
-// A sample's die is the one that the library returned for the serial in its run's header. It has
-// the length that's given for that serial, or the library's if there's none.
-claim before curves.of_samples(samples, _) {
-  any lengths.parse(_) returned parsed {
-    parsed is some(given) and every sample in samples {
-      any listed: Die {
-        was_looked_up(sample.setup.header.serial, listed)
-          and is_as_given(sample.setup.die, listed, given)
-      }
-    }
-  }
-}
-
-// No sample's die is longer than the table says, since grinding only takes length away.
-claim before curves.of_samples(samples, _) {
-  every sample in samples {
-    any listed: Die {
-      was_looked_up(sample.setup.header.serial, listed) and sample.setup.die.length <= listed.length
-    }
-  }
-}
 
 // The given lengths are those on the command line.
 claim before lengths.parse(texts) {
@@ -43,13 +18,14 @@ claim before lengths.parse(texts) {
   }
 }
 
-// A serial stands for one die throughout the batch.
+claim before batch.gather(_, _, given, _) {
+  any lengths.parse(_) returned parsed { parsed is some(all) and identical(given, all) }
+}
+
+// The curves are made from all the samples that were gathered, and from nothing else. The rules on
+// those samples are the claims of batch.gather.
 claim before curves.of_samples(samples, _) {
-  every a in samples {
-    every b in samples {
-      if a.setup.die.serial == b.setup.die.serial { a.setup.die == b.setup.die }
-    }
-  }
+  any batch.gather(_, _, _, _) returned gathered { samples == gathered.samples }
 }
 
 // Applies the Bagley and Rabinowitsch corrections to the .run files in FOLDER, and prints CSV.
@@ -74,12 +50,6 @@ table Exit    | code: u8 {
   output_lost | 3
 }
 
-fn warn(message: Str) {
-  claim Log.line.calls.size == 1
-
-  Log.line("capillary: {system.unquoted_line(message)}")
-}
-
 fn give_up(exit: Exit, message: Str) -> Exit {
   warn(message)
   exit
@@ -93,26 +63,12 @@ fn correct_folder(
 ) -> Exit {
   proved require dies.known.is_empty()
 
-  // The curves are made from all the samples of the accepted runs, and from nothing else.
-  claim before curves.of_samples(samples, _) {
-    samples == batch.read_samples.calls.flat_map(call => call.result else [])
+  // The runs are gathered once, and they're all that the folder has.
+  claim batch.gather.calls.size <= 1
+  claim before batch.gather(from, names, _, _) {
+    from == folder
+      and any batch.run_names(listed) returned all { listed == folder and names == all }
   }
-
-  claim before curves.of_samples(_, _) {
-    any batch.run_names(listed) returned names {
-      listed == folder and batch.read_samples.calls.size == names.size and every name in names {
-        batch.read_samples(file: batch.run_path(folder, name), name: name) called
-      }
-    }
-  }
-
-  // No measurement counts twice.
-  claim before curves.of_samples(_, _) {
-    batch.are_all_different(batch.read_samples.calls.map(call => call.result))
-  }
-
-  // A run is only taken for a copy of one that has been accepted.
-  claim before batch.read_samples(_, _, _, _, earlier) { batch.were_accepted(earlier) }
 
   claim before curves.of_samples(_, used) { used == tolerance }
 
@@ -148,10 +104,6 @@ fn correct_folder(
     }
   }
 
-  claim after batch.read_samples(_, name, _, _, _) failed refusal {
-    warn(report.refused_run(name, refusal)) called
-  }
-
   // If the folder has a run, it goes on to print, however many runs are refused.
   claim batch.run_names(folder) called
   claim after batch.run_names(_) returned names { names.is_empty() or io.write_stdout called }
@@ -171,43 +123,15 @@ fn correct_folder(
   names = batch.run_names(folder) catch e { return give_up(:cant_start, e.unquoted()) }
   if names.is_empty() { return give_up(:cant_start, "the folder has no .run files") }
 
-  var samples = List<Sample>(), accepted: batch.Accepted = Map(), is_complete = true
-  for at, name in names {
-    invariant samples == batch.read_samples.calls.flat_map(call => call.result else [])
-    invariant batch.read_samples.calls.size == at
-    invariant is_complete == not batch.read_samples failed _
-    invariant every earlier in names[..at] {
-      batch.read_samples(file: batch.run_path(folder, earlier), name: earlier) called
-    }
-
-    invariant every serial, die in dies.known { was_looked_up(serial, die) }
-    invariant every sample in samples { batch.is_on_its_die(sample, dies.known, given) }
-    invariant every sample in samples { batch.is_within_listed_length(sample, dies.known) }
-
-    invariant batch.were_accepted(accepted)
-    invariant batch.are_all_different(batch.read_samples.calls.map(call => call.result))
-    invariant every batch.read_samples(_, _, _, _, _) returned run_samples {
-      any run: Run { accepted.has(run) and batch.are_samples_of(run_samples, run) }
-    }
-
-    file = batch.run_path(folder, name)
-    run_samples = batch.read_samples(file, name, given, edit dies, edit accepted) catch refusal {
-      warn(report.refused_run(name, refusal))
-      is_complete = false
-      continue
-    }
-
-    samples.append(run_samples)
-  }
-
-  unused = batch.unused_lengths(given, samples)
+  gathered = batch.gather(folder, names, given, edit dies)
+  unused = batch.unused_lengths(given, gathered.samples)
   for at, serial in unused {
     invariant every earlier in unused[..at] { warn(report.unused_length(earlier)) called }
 
     warn(report.unused_length(serial))
   }
 
-  found = curves.of_samples(samples, tolerance)
+  found = curves.of_samples(gathered.samples, tolerance)
   for at, bad in found.bad_readings {
     invariant every earlier in found.bad_readings[..at] { warn(report.bad_reading(earlier)) called }
 
@@ -225,7 +149,11 @@ fn correct_folder(
   }
 
   has_every_reading = found.omissions.is_empty() and found.bad_readings.is_empty()
-  if is_complete and unused.is_empty() and has_every_reading { :complete } else { :incomplete }
+  if not gathered.has_refusals and unused.is_empty() and has_every_reading {
+    :complete
+  } else {
+    :incomplete
+  }
 }
 
 fn is_stream(path: Path) -> Bool {

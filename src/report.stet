@@ -2,6 +2,7 @@
 
 import csv
 import printf
+import system
 import ./bagley { Point }
 import ./calibrations
 import ./curves { BadReading, Omission, Reason }
@@ -117,6 +118,13 @@ pub fn sheet(points: [Corrected], tolerance: Tolerance? = none) -> Text {
   writer.write_row(titles(tolerance))
   for point in points { writer.write_row(row(point, tolerance)) }
   writer.take_text()
+}
+
+// Writes one report to standard error.
+pub fn warn(message: Str) {
+  claim Log.line.calls.size == 1
+
+  Log.line("capillary: {system.unquoted_line(message)}")
 }
 
 fn explain_mistake(mistake: runs.Mistake) -> Text {

@@ -4,9 +4,9 @@
 import cli
 import io
 import system
-import ./batch
+import ./batch { Gathered }
 import ./calibrations { Calibrations }
-import ./curves
+import ./curves { Curves }
 import ./lengths { Lengths }
 import ./report { warn }
 import ./tolerances { Tolerance }
@@ -55,6 +55,38 @@ fn give_up(exit: Exit, message: Str) -> Exit {
   exit
 }
 
+// The reports on runs come before these, as the runs are gathered.
+fn report_left_out(unused_lengths: [Text], found: Curves) {
+  claim every serial in unused_lengths { warn(report.unused_length(serial)) called }
+  claim every bad in found.bad_readings { warn(report.bad_reading(bad)) called }
+  claim every omission in found.omissions { warn(report.omission(omission)) called }
+
+  for at, serial in unused_lengths {
+    invariant every earlier in unused_lengths[..at] { warn(report.unused_length(earlier)) called }
+
+    warn(report.unused_length(serial))
+  }
+
+  for at, bad in found.bad_readings {
+    invariant every earlier in found.bad_readings[..at] { warn(report.bad_reading(earlier)) called }
+
+    warn(report.bad_reading(bad))
+  }
+
+  for at, omission in found.omissions {
+    invariant every earlier in found.omissions[..at] { warn(report.omission(earlier)) called }
+
+    warn(report.omission(omission))
+  }
+}
+
+// How a batch ends once its sheet has been printed.
+fn exit_for(gathered: Gathered, unused_lengths: [Text], found: Curves) -> Exit {
+  has_every_reading =
+    not gathered.has_refusals and found.bad_readings.is_empty() and found.omissions.is_empty()
+  if has_every_reading and unused_lengths.is_empty() { :complete } else { :incomplete }
+}
+
 fn correct_folder(
   folder: Path,
   tolerance: Tolerance?,
@@ -84,23 +116,13 @@ fn correct_folder(
   }
 
   claim before io.write_stdout(_) {
-    every curves.of_samples(_, _) returned found {
-      every omission in found.omissions { warn(report.omission(omission)) called }
-    }
-  }
-
-  claim before io.write_stdout(_) {
-    every curves.of_samples(_, _) returned found {
-      every bad in found.bad_readings { warn(report.bad_reading(bad)) called }
-    }
-  }
-
-  claim before io.write_stdout(_) {
-    every curves.of_samples(samples, _) returned _ {
-      every serial in given.keys() {
-        samples.any(sample => sample.setup.die.serial == serial)
-          or warn(report.unused_length(serial)) called
-      }
+    every curves.of_samples(samples, _) returned found {
+      (every omission in found.omissions { warn(report.omission(omission)) called })
+        and (every bad in found.bad_readings { warn(report.bad_reading(bad)) called })
+        and every serial in given.keys() {
+          samples.any(sample => sample.setup.die.serial == serial)
+            or warn(report.unused_length(serial)) called
+        }
     }
   }
 
@@ -125,35 +147,14 @@ fn correct_folder(
 
   gathered = batch.gather(folder, names, given, edit dies)
   unused = batch.unused_lengths(given, gathered.samples)
-  for at, serial in unused {
-    invariant every earlier in unused[..at] { warn(report.unused_length(earlier)) called }
-
-    warn(report.unused_length(serial))
-  }
-
   found = curves.of_samples(gathered.samples, tolerance)
-  for at, bad in found.bad_readings {
-    invariant every earlier in found.bad_readings[..at] { warn(report.bad_reading(earlier)) called }
-
-    warn(report.bad_reading(bad))
-  }
-
-  for at, omission in found.omissions {
-    invariant every earlier in found.omissions[..at] { warn(report.omission(earlier)) called }
-
-    warn(report.omission(omission))
-  }
+  report_left_out(unused, found)
 
   io.write_stdout(report.sheet(found.corrected, tolerance)) catch e {
     return give_up(:output_lost, "the output is incomplete: {e}")
   }
 
-  has_every_reading = found.omissions.is_empty() and found.bad_readings.is_empty()
-  if not gathered.has_refusals and unused.is_empty() and has_every_reading {
-    :complete
-  } else {
-    :incomplete
-  }
+  exit_for(gathered, unused, found)
 }
 
 fn is_stream(path: Path) -> Bool {

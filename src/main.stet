@@ -157,6 +157,11 @@ fn correct_folder(
   exit_for(gathered, unused, found)
 }
 
+type BadTable { reason: Text }
+
+// A pipe or a device is refused as the table. That began when a crash made the library read the
+// file again, which it no longer does. But a pipe can still hold up the start for good, or end
+// early and look like a whole table if its writer dies.
 fn is_stream(path: Path) -> Bool {
   // Reading reports a table that's missing, is a folder or can't be reached.
   stat = io.stat(path) catch _ { return false }
@@ -174,6 +179,15 @@ fn explain_unreadable(reason: system.FsError) -> Text {
   }
 }
 
+// Reads the table once. The whole batch uses those contents, whatever then happens to the file.
+fn load_dies(path: Path) -> Calibrations {
+  claim if succeeds { result.known.is_empty() }
+
+  if is_stream(path) { fail BadTable { reason: "it has to be an ordinary file" } }
+  contents = io.read(path) catch e { fail BadTable { reason: explain_unreadable(e.reason) } }
+  Calibrations.load(contents) catch e { fail BadTable { reason: "{e.message}" } }
+}
+
 fn main() -> u8 {
   options = cli.read<Options>("capillary") catch e { return cli.report(e) }
   tolerance = if options.tolerance is some(text) { tolerances.parse(text) } else { none }
@@ -186,17 +200,8 @@ fn main() -> u8 {
     return give_up(:cant_start, "bad length: {rule}").code
   }
 
-  if is_stream(options.dies.path()) {
-    return give_up(:cant_start, "can't load the die table: it has to be an ordinary file").code
-  }
-
-  // The whole batch uses these contents, whatever happens to the file afterwards.
-  contents = io.read(options.dies.path()) catch e {
-    return give_up(:cant_start, "can't load the die table: {explain_unreadable(e.reason)}").code
-  }
-
-  var dies = Calibrations.load(contents) catch e {
-    return give_up(:cant_start, "can't load the die table: {e.message}").code
+  var dies = load_dies(options.dies.path()) catch e {
+    return give_up(:cant_start, "can't load the die table: {e.reason}").code
   }
 
   correct_folder(options.folder.path(), tolerance, given, edit dies).code

@@ -141,16 +141,16 @@ test "one bad reading among four is found, wherever it is" {
   expect find_outlier(samples, 2) is none
 
   samples[at] = sample(samples[at].setup.die.length, samples[at].reading.pressure / 2)
-  expect find_outlier(samples, 2) == Outlier { at, miss: 100.0 }
+  expect find_outlier(samples, 2) == FoundOutlier { at, miss: 100.0 }
 }
 
-test "no reading is blamed among fewer than four" (readings: [(u8, u16)], tolerance: Tolerance) {
+test "there's no outlier among fewer than four" (readings: [(u8, u16)], tolerance: Tolerance) {
   samples = readings.first_items(3)
     .map(((length, pressure)) => { sample(Millimeters(2 + Int(length) % 4), 1 + Int(pressure)) })
   expect find_outlier(samples, tolerance) is none
 }
 
-test "no reading is blamed if two could be, or none" {
+test "there's no outlier if two readings are suspects, or none" {
   // Without either of the last two, the rest fit.
   expect find_outlier(
     [sample(5, 12_000), sample(10, 20_000), sample(20, 36_000), sample(30, 49_600)],
@@ -163,7 +163,7 @@ test "no reading is blamed if two could be, or none" {
   expect find_outlier(good[..] + [sample(30, 9000), sample(30, 9000)], 2) is none
 }
 
-test "a sole suspect isn't blamed unless it misses the others' line" {
+test "a sole suspect isn't an outlier unless it misses the others' line" {
   samples = [
     sample(5, 23_800),
     sample(10, 40_800),
@@ -178,12 +178,12 @@ test "a sole suspect isn't blamed unless it misses the others' line" {
 
 test "a reading isn't a suspect if the others have one length" {
   samples = [sample(5, 3000), sample(20, 9000), sample(5, 4000), sample(5, 3000)]
-  expect find_outlier(samples, 2) == Outlier { at: 2, miss: 25.0 }
+  expect find_outlier(samples, 2) == FoundOutlier { at: 2, miss: 25.0 }
 }
 
 test "the others' lengths may be close, but the whole step's may not" {
   close = [sample(20, 18_000), sample(22, 19_600), sample(23, 20_400)]
-  expect find_outlier(close[..] + [sample(24, 10_600)], 1) == Outlier { at: 3, miss: 100.0 }
+  expect find_outlier(close[..] + [sample(24, 10_600)], 1) == FoundOutlier { at: 3, miss: 100.0 }
   expect find_outlier(close[..] + [sample(23.999999, 10_600)], 1) is none
 }
 

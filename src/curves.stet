@@ -12,14 +12,15 @@ pub type Reason = bagley(bagley.Problem) | rabinowitsch(rabinowitsch.Problem)
 // A shear rate that couldn't be corrected.
 pub data Omission { condition: Condition, samples: List<Sample>, reason: Reason }
 
-// A reading that's left out on its own, with its miss from the line of the others, in percent.
-pub data BadReading { sample: Sample, miss: F64 }
+// A reading that's left out on its own, with its miss from the line of the others, in percent. It's
+// probably a bad reading, though several bad ones can make an outlier of a good one.
+pub data Outlier { sample: Sample, miss: F64 }
 
 // The lists are sorted by condition.
 pub data Curves {
   corrected: List<Corrected>,
   omissions: List<Omission>,
-  bad_readings: List<BadReading>,
+  outliers: List<Outlier>,
 
   // The points that the Bagley correction gave, whether or not they then had a slope.
   points: ProofOnly<List<Point>>,
@@ -51,20 +52,22 @@ spec fn is_whole_step(
 }
 
 // Whether this reading is its step's outlier, and really has this miss.
-spec fn is_outlier_of(bad: BadReading, step: [Sample], tolerance: Tolerance?) -> Bool {
+spec fn is_outlier_of(outlier: Outlier, step: [Sample], tolerance: Tolerance?) -> Bool {
   tolerance is some(limit) and any at in 0..step.size {
-    identical(step[at], bad.sample)
+    identical(step[at], outlier.sample)
       and bagley.is_outlier(at, step, limit)
-      and bagley.is_miss_from_others(bad.miss, at, step)
+      and bagley.is_miss_from_others(outlier.miss, at, step)
   }
 }
 
-spec fn is_rightly_blamed(bad: BadReading, samples: [Sample], tolerance: Tolerance?) -> Bool {
-  is_outlier_of(bad, samples_at(bad.sample.condition(), samples), tolerance)
-    and not kept_at(bad.sample.condition(), samples, tolerance).has(bad.sample)
+// Whether it's the outlier of its step of the batch, and that step keeps no reading like it.
+spec fn is_true_outlier(outlier: Outlier, samples: [Sample], tolerance: Tolerance?) -> Bool {
+  is_outlier_of(outlier, samples_at(outlier.sample.condition(), samples), tolerance)
+    and not kept_at(outlier.sample.condition(), samples, tolerance).has(outlier.sample)
 }
 
-spec fn copies_dropped(sample: Sample, samples: [Sample], tolerance: Tolerance?) -> Int {
+// How many readings that are identical to this one its step doesn't keep.
+spec fn count_not_kept(sample: Sample, samples: [Sample], tolerance: Tolerance?) -> Int {
   samples.count_of(sample) - kept_at(sample.condition(), samples, tolerance).count_of(sample)
 }
 
@@ -124,37 +127,39 @@ spec fn times_omitted(sample: Sample, omissions: [Omission]) -> Int {
   omissions.count(omission => is_at(sample, omission.condition))
 }
 
-spec fn times_blamed(sample: Sample, bad_readings: [BadReading]) -> Int {
-  bad_readings.count(bad => identical(bad.sample, sample))
+spec fn times_in_outliers(sample: Sample, outliers: [Outlier]) -> Int {
+  outliers.count(outlier => identical(outlier.sample, sample))
 }
 
-// Splits a step into the samples that go on, and its bad reading if it has one.
-fn screen(step: [Sample], tolerance: Tolerance?) -> (List<Sample>, BadReading?) {
+// Splits a step into the samples that go on, and its outlier if it has one.
+fn screen(step: [Sample], tolerance: Tolerance?) -> (List<Sample>, Outlier?) {
   claim identical(result.0, bagley.without_outlier(step, tolerance))
   claim if step.size > 0 { result.0.size > 0 }
   claim every sample in result.0 { step.has(sample) }
-  claim if result.1 is some(bad) {
-    step.has(bad.sample) and is_outlier_of(bad, step, tolerance) and not result.0.has(bad.sample)
+  claim if result.1 is some(outlier) {
+    step.has(outlier.sample)
+      and is_outlier_of(outlier, step, tolerance)
+      and not result.0.has(outlier.sample)
   }
 
   claim every sample: Sample {
     step.count_of(sample) - result.0.count_of(sample)
-      == if result.1 is some(bad) and identical(bad.sample, sample) { 1 } else { 0 }
+      == if result.1 is some(outlier) and identical(outlier.sample, sample) { 1 } else { 0 }
   }
 
   var kept = copy step
   limit = tolerance else return (kept, none)
-  outlier = bagley.find_outlier(step, limit) else return (kept, none)
-  proof bagley.outlier_is_dropped(outlier.at, step, limit)
+  found = bagley.find_outlier(step, limit) else return (kept, none)
+  proof bagley.outlier_is_not_kept(found.at, step, limit)
 
-  bad = BadReading { sample: kept.remove(outlier.at), miss: outlier.miss }
-  (kept, bad)
+  outlier = Outlier { sample: kept.remove(found.at), miss: found.miss }
+  (kept, outlier)
 }
 
 fn remove_entrance_pressures(
   samples: [Sample],
   tolerance: Tolerance?,
-) -> (List<Point>, List<Omission>, List<BadReading>) {
+) -> (List<Point>, List<Omission>, List<Outlier>) {
   claim are_points_of(result.0, samples, tolerance) and are_distinct(result.0)
   claim every omission in result.1 {
     is_whole_step(omission.samples, omission.condition, samples, tolerance)
@@ -170,12 +175,12 @@ fn remove_entrance_pressures(
     is_reported_if_negative(sample, samples, tolerance, result.1)
   }
 
-  claim every bad in result.2 { is_rightly_blamed(bad, samples, tolerance) }
+  claim every outlier in result.2 { is_true_outlier(outlier, samples, tolerance) }
   claim every sample in samples {
-    times_blamed(sample, result.2) == copies_dropped(sample, samples, tolerance)
+    times_in_outliers(sample, result.2) == count_not_kept(sample, samples, tolerance)
   }
 
-  var points = List<Point>(), omissions = List<Omission>(), bad_readings = List<BadReading>()
+  var points = List<Point>(), omissions = List<Omission>(), outliers = List<Outlier>()
   groups = samples.group_by(sample => sample.condition())
   prove every condition, group in groups {
     group.size > 0 and identical(group, samples_at(condition, samples))
@@ -211,18 +216,18 @@ fn remove_entrance_pressures(
         or any point in points { is_at(sample, point.condition) }
     }
 
-    invariant every bad in bad_readings { is_rightly_blamed(bad, samples, tolerance) }
+    invariant every outlier in outliers { is_true_outlier(outlier, samples, tolerance) }
     invariant every sample in samples {
-      times_blamed(sample, bad_readings)
+      times_in_outliers(sample, outliers)
         == if _rest.has(sample.condition()) {
           0
         } else {
-          copies_dropped(sample, samples, tolerance)
+          count_not_kept(sample, samples, tolerance)
         }
     }
 
-    (kept, outlier) = screen(group, tolerance)
-    if outlier is some(bad) { bad_readings.push(bad) }
+    (kept, removed) = screen(group, tolerance)
+    if removed is some(outlier) { outliers.push(outlier) }
 
     point = bagley.correct(condition, kept, tolerance) catch problem {
       omissions.push(Omission { condition, samples: kept, reason: :bagley(problem) })
@@ -232,7 +237,7 @@ fn remove_entrance_pressures(
     points.push(point)
   }
 
-  (points, omissions, bad_readings)
+  (points, omissions, outliers)
 }
 
 pub fn of_samples(samples: [Sample], tolerance: Tolerance? = none) -> Curves {
@@ -259,8 +264,8 @@ pub fn of_samples(samples: [Sample], tolerance: Tolerance? = none) -> Curves {
   claim every omission in result.omissions { is_justified(omission, result.points, tolerance) }
 
   // A reading is only left out on its own if it's its step's sole suspect, and misses the others.
-  claim every bad in result.bad_readings {
-    is_outlier_of(bad, samples_at(bad.sample.condition(), samples), tolerance)
+  claim every outlier in result.outliers {
+    is_outlier_of(outlier, samples_at(outlier.sample.condition(), samples), tolerance)
   }
 
   // No point rests on a reading that's off its line, or that's said to be left out.
@@ -268,20 +273,20 @@ pub fn of_samples(samples: [Sample], tolerance: Tolerance? = none) -> Curves {
     every each in result.corrected { bagley.fits(each.point.samples, limit) }
   }
 
-  claim every bad in result.bad_readings {
-    (every each in result.corrected { not each.point.samples.has(bad.sample) })
-      and every point in result.points { not point.samples.has(bad.sample) }
+  claim every outlier in result.outliers {
+    (every each in result.corrected { not each.point.samples.has(outlier.sample) })
+      and every point in result.points { not point.samples.has(outlier.sample) }
   }
 
   // No sample vanishes or counts twice, even if another is just like it.
   claim every sample in samples {
     result.corrected.sum(each => each.point.samples.count_of(sample))
         + result.omissions.sum(omission => omission.samples.count_of(sample))
-        + times_blamed(sample, result.bad_readings)
+        + times_in_outliers(sample, result.outliers)
       == samples.count_of(sample)
   } by {
-    copies_corrected(sample, samples, tolerance, result.corrected)
-    copies_omitted(sample, samples, tolerance, result.omissions)
+    count_in_corrected(sample, samples, tolerance, result.corrected)
+    count_in_omissions(sample, samples, tolerance, result.omissions)
   }
 
   // A negative entrance pressure is never passed over, or left out under another name.
@@ -293,7 +298,7 @@ pub fn of_samples(samples: [Sample], tolerance: Tolerance? = none) -> Curves {
     result.corrected[i - 1].point.condition < result.corrected[i].point.condition
   }
 
-  var (points, omissions, bad_readings) = remove_entrance_pressures(samples, tolerance)
+  var (points, omissions, outliers) = remove_entrance_pressures(samples, tolerance)
   points.sort_by(point => point.condition)
   prove are_distinct(points)
   prove rabinowitsch.is_in_order(points)
@@ -341,11 +346,11 @@ pub fn of_samples(samples: [Sample], tolerance: Tolerance? = none) -> Curves {
   }
 
   omissions.sort_by(omission => omission.condition)
-  bad_readings.sort_by(bad => bad.sample.condition())
-  prove every bad in bad_readings { is_rightly_blamed(bad, samples, tolerance) }
+  outliers.sort_by(outlier => outlier.sample.condition())
+  prove every outlier in outliers { is_true_outlier(outlier, samples, tolerance) }
   prove every sample in samples {
-    times_blamed(sample, bad_readings) == copies_dropped(sample, samples, tolerance)
+    times_in_outliers(sample, outliers) == count_not_kept(sample, samples, tolerance)
   }
 
-  Curves { corrected, omissions, bad_readings, points: proof_only(points) }
+  Curves { corrected, omissions, outliers, points: proof_only(points) }
 }

@@ -59,7 +59,7 @@ test "a step that doesn't fit is left out, and is nobody's neighbor" {
   expect curves.omissions[0].reason == :bagley(:scattered(100.0 / 9.0))
 }
 
-test "a step goes on as if its bad reading had never been taken" {
+test "a step goes on as if its outlier had never been taken" {
   good = [(1, 1000), (4, 2000), (16, 4000)].flat_map(((speed, unit)) => [
     sample(5, 3 * unit, MillimetersPerMinute(speed)),
     sample(10, 5 * unit, MillimetersPerMinute(speed)),
@@ -67,22 +67,22 @@ test "a step goes on as if its bad reading had never been taken" {
   ])
 
   // With this reading, the line would have another rate and die, and a negative entrance pressure.
-  bad = sample(30, 52_000, speed: 4.01)
+  stray = sample(30, 52_000, speed: 4.01)
   at = each(0..=9)
-  curves = of_samples(good[..at] + [bad] + good[at..], 2)
-  expect curves.bad_readings == [BadReading { sample: bad, miss: 50.0 }]
+  curves = of_samples(good[..at] + [stray] + good[at..], 2)
+  expect curves.outliers == [Outlier { sample: stray, miss: 50.0 }]
   expect curves.corrected.size == 3 and curves.omissions.is_empty()
   expect curves.corrected == of_samples(good).corrected
 }
 
-test "bad readings are in order, and their steps may still be left out" {
+test "outliers are in order, and their steps may still be left out" {
   steps = [4, 1].map(
     speed => [(5, 3000), (5, 3000), (5, 4000), (10, 7000)].map(((length, pressure)) => {
       sample(Millimeters(length), pressure, MillimetersPerMinute(speed))
     })
   )
   curves = of_samples(steps.flat_map(step => copy step[..]), 2)
-  expect curves.bad_readings.map(each => each.sample) == [steps[1][2], steps[0][2]]
+  expect curves.outliers.map(each => each.sample) == [steps[1][2], steps[0][2]]
   expect curves.omissions.map(each => each.samples.size) == [3, 3]
   expect curves.omissions.all(each => each.reason == :bagley(:negative_entrance(-1000.0)))
 }
@@ -261,7 +261,7 @@ fn model_has_line(here: [ModelReading]) -> Bool {
 fn model_others(here: [ModelReading], at: Int) -> List<ModelReading> { here[..at] + here[at + 1..] }
 
 // Returns the position of the reading that's left out on its own.
-fn model_blame(here: [ModelReading], tolerance: Int) -> Int? {
+fn model_outlier(here: [ModelReading], tolerance: Int) -> Int? {
   if not model_has_line(here) or model_fits(here, tolerance) { return none }
   suspects = List.filled_by(here.size, at => at).filter(at => {
     others = model_others(here, at)
@@ -279,7 +279,7 @@ fn model_cell(r: ModelReading) -> Cell {
 fn model_point(readings: [ModelReading], cell: Cell, tolerance: Int?) -> ModelPoint? {
   var here = readings.filter(r => model_cell(r) == cell)
   if tolerance is some(percent) {
-    if model_blame(here, percent) is some(at) {
+    if model_outlier(here, percent) is some(at) {
       here = model_others(here, at)
     } else if not model_fits(here, percent) {
       return none
@@ -422,17 +422,17 @@ fn expect_model(
     expect actual.true_rate().is_near(true_rate, true_rate * 1e-9)
   }
 
-  var blamed = List<(Text, Int)>()
+  var outliers = List<(Text, Int)>()
   for _, here in readings.group_by(r => model_cell(r)) {
-    if tolerance is some(percent) and model_blame(here, percent) is some(at) {
-      blamed.push((here[at].die.name, here[at].pressure))
+    if tolerance is some(percent) and model_outlier(here, percent) is some(at) {
+      outliers.push((here[at].die.name, here[at].pressure))
     }
   }
 
   left_out =
-    curves.bad_readings.map(bad => (bad.sample.setup.die.serial, Int(bad.sample.reading.pressure)))
-  expect left_out.sorted() == blamed.sorted()
+    curves.outliers.map(each => (each.sample.setup.die.serial, Int(each.sample.reading.pressure)))
+  expect left_out.sorted() == outliers.sorted()
 
   used = curves.corrected.sum(each => each.point.samples.size)
-  expect used + curves.omissions.sum(each => each.samples.size) + blamed.size == readings.size
+  expect used + curves.omissions.sum(each => each.samples.size) + outliers.size == readings.size
 }

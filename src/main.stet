@@ -58,7 +58,7 @@ fn give_up(exit: Exit, message: Str) -> Exit {
 // The reports on runs come before these, as the runs are gathered.
 fn report_left_out(unused_lengths: [Text], found: Curves) {
   claim every serial in unused_lengths { warn(report.unused_length(serial)) called }
-  claim every bad in found.bad_readings { warn(report.bad_reading(bad)) called }
+  claim every outlier in found.outliers { warn(report.outlier(outlier)) called }
   claim every omission in found.omissions { warn(report.omission(omission)) called }
 
   for at, serial in unused_lengths {
@@ -67,10 +67,10 @@ fn report_left_out(unused_lengths: [Text], found: Curves) {
     warn(report.unused_length(serial))
   }
 
-  for at, bad in found.bad_readings {
-    invariant every earlier in found.bad_readings[..at] { warn(report.bad_reading(earlier)) called }
+  for at, outlier in found.outliers {
+    invariant every earlier in found.outliers[..at] { warn(report.outlier(earlier)) called }
 
-    warn(report.bad_reading(bad))
+    warn(report.outlier(outlier))
   }
 
   for at, omission in found.omissions {
@@ -83,7 +83,7 @@ fn report_left_out(unused_lengths: [Text], found: Curves) {
 // How a batch ends once its sheet has been printed.
 fn exit_for(gathered: Gathered, unused_lengths: [Text], found: Curves) -> Exit {
   has_every_reading =
-    not gathered.has_refusals and found.bad_readings.is_empty() and found.omissions.is_empty()
+    not gathered.has_refusals and found.outliers.is_empty() and found.omissions.is_empty()
   if has_every_reading and unused_lengths.is_empty() { :complete } else { :incomplete }
 }
 
@@ -118,7 +118,7 @@ fn correct_folder(
   claim before io.write_stdout(_) {
     every curves.of_samples(samples, _) returned found {
       (every omission in found.omissions { warn(report.omission(omission)) called })
-        and (every bad in found.bad_readings { warn(report.bad_reading(bad)) called })
+        and (every outlier in found.outliers { warn(report.outlier(outlier)) called })
         and every serial in given.keys() {
           samples.any(sample => sample.setup.die.serial == serial)
             or warn(report.unused_length(serial)) called
@@ -135,11 +135,9 @@ fn correct_folder(
     == (io.write_stdout returned _
       and not batch.read_samples failed _
       and every curves.of_samples(samples, _) returned found {
-        found.omissions.is_empty()
-          and found.bad_readings.is_empty()
-          and every serial in given.keys() {
-            samples.any(sample => sample.setup.die.serial == serial)
-          }
+        found.omissions.is_empty() and found.outliers.is_empty() and every serial in given.keys() {
+          samples.any(sample => sample.setup.die.serial == serial)
+        }
       })
 
   names = batch.run_names(folder) catch e { return give_up(:cant_start, e.unquoted()) }

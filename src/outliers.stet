@@ -1,9 +1,10 @@
-// Finds the one bad reading that keeps a step's samples off their line, if it can be told.
+// Finds a step's outlier: the one reading that keeps its samples off their line, if it can be told.
 
 part of bagley
 
-// `miss` is how far it is from the line of the others, as a percentage of its own pressure.
-pub data Outlier { at: Size, miss: F64 }
+// An outlier's position in its step, and how far it is from the line of the others, as a percentage
+// of its own pressure.
+pub data FoundOutlier { at: Size, miss: F64 }
 
 spec fn has_different_lengths(samples: [Sample]) -> Bool {
   any a in samples {
@@ -117,7 +118,7 @@ fn first_misfit(samples: [Sample], skipped: Size, line: Line, tolerance: Toleran
   none
 }
 
-pub fn find_outlier(samples: [Sample], tolerance: Tolerance) -> Outlier? {
+pub fn find_outlier(samples: [Sample], tolerance: Tolerance) -> FoundOutlier? {
   claim if result is some(outlier) {
     is_outlier(outlier.at, samples, tolerance)
       and is_miss_from_others(outlier.miss, outlier.at, samples)
@@ -135,5 +136,5 @@ pub fn find_outlier(samples: [Sample], tolerance: Tolerance) -> Outlier? {
   at = try sole_suspect(samples, sums, tolerance)
   line = line_of_others(samples, sums, at)
   if not line.is_missed_by(samples[at], tolerance) { return none }
-  Outlier { at, miss: line.miss(samples[at]) }
+  FoundOutlier { at, miss: line.miss(samples[at]) }
 }

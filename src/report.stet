@@ -5,7 +5,7 @@ import printf
 import system
 import ./bagley { Point }
 import ./calibrations
-import ./curves { BadReading, Omission, Reason }
+import ./curves { Outlier, Omission, Reason }
 import ./die_table { Die, Millimeters }
 import ./rabinowitsch { Corrected }
 import ./refusals { Refusal }
@@ -216,12 +216,12 @@ pub fn omission(omission: Omission) -> Text {
 
 pub fn unused_length(serial: Str) -> Text { "the length given for {serial} wasn't used" }
 
-pub fn bad_reading(bad: BadReading) -> Text {
-  claim result.starts_with("{bad.sample.setup.name}: reading left out: ")
-  claim result.ends_with("is {number(bad.miss)}% off the line of the others")
+pub fn outlier(outlier: Outlier) -> Text {
+  claim result.starts_with("{outlier.sample.setup.name}: reading left out: ")
+  claim result.ends_with("is {number(outlier.miss)}% off the line of the others")
 
-  speed = number(F64(bad.sample.reading.speed))
-  pressure = number(F64(bad.sample.reading.pressure) / 1e6)
-  what = "{speed} mm/min, {pressure} MPa, is {number(bad.miss)}% off the line of the others"
-  "{bad.sample.setup.name}: reading left out: {what}"
+  speed = number(F64(outlier.sample.reading.speed))
+  pressure = number(F64(outlier.sample.reading.pressure) / 1e6)
+  what = "{speed} mm/min, {pressure} MPa, is {number(outlier.miss)}% off the line of the others"
+  "{outlier.sample.setup.name}: reading left out: {what}"
 }

@@ -52,9 +52,9 @@ test "a melt or a serial isn't run as a formula" {
   expect row.starts_with("'=1+1,") and row.ends_with(",'@A B")
 }
 
-test "a bad reading's numbers are written like results" {
-  bad = BadReading { sample: sample(10, 1_234_567_890_000, speed: 0.00002), miss: 100.0 / 3.0 }
-  expect bad_reading(bad)
+test "an outlier's numbers are written like results" {
+  stray = Outlier { sample: sample(10, 1_234_567_890_000, speed: 0.00002), miss: 100.0 / 3.0 }
+  expect outlier(stray)
     == "1x10.run: reading left out: 2e-05 mm/min, 1.23457e+06 MPa, is 33.3333% off the line of the others"
 }
 

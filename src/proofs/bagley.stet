@@ -79,8 +79,8 @@ proof fn sums_without(samples: [Sample], at: Int) {
     == samples.sum(s => length_of(s) * pressure_of(s)) - x * y
 }
 
-// An outlier misses the line that the others fit, so none of them is a copy of it.
-pub proof fn outlier_is_dropped(at: Int, samples: [Sample], tolerance: Tolerance) {
+// An outlier misses the line that the others fit, so none of them is identical to it.
+pub proof fn outlier_is_not_kept(at: Int, samples: [Sample], tolerance: Tolerance) {
   require is_outlier(at, samples, tolerance)
   claim identical(without_outlier(samples, tolerance), samples.without(at))
   claim not samples.without(at).has(samples[at])

@@ -1,8 +1,9 @@
-// Counts the copies of a sample, from the number of times that its step appears.
+// Counts the readings that are identical to a sample, from the number of times that its step
+// appears.
 
 part of curves
 
-proof fn copies_corrected(
+proof fn count_in_corrected(
   sample: Sample,
   samples: [Sample],
   tolerance: Tolerance?,
@@ -17,11 +18,11 @@ proof fn copies_corrected(
       * kept_at(sample.condition(), samples, tolerance).count_of(sample)
 
   if corrected.last() is some(last) {
-    copies_corrected(sample, samples, tolerance, corrected[..corrected.size - 1])
+    count_in_corrected(sample, samples, tolerance, corrected[..corrected.size - 1])
   }
 }
 
-proof fn copies_omitted(
+proof fn count_in_omissions(
   sample: Sample,
   samples: [Sample],
   tolerance: Tolerance?,
@@ -36,6 +37,6 @@ proof fn copies_omitted(
       * kept_at(sample.condition(), samples, tolerance).count_of(sample)
 
   if omissions.last() is some(last) {
-    copies_omitted(sample, samples, tolerance, omissions[..omissions.size - 1])
+    count_in_omissions(sample, samples, tolerance, omissions[..omissions.size - 1])
   }
 }

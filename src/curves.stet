@@ -131,53 +131,57 @@ spec fn times_in_outliers(sample: Sample, outliers: [Outlier]) -> Int {
   outliers.count(outlier => identical(outlier.sample, sample))
 }
 
-// Splits a step into the samples that go on, and its outlier if it has one.
-fn screen(step: [Sample], tolerance: Tolerance?) -> (List<Sample>, Outlier?) {
-  claim identical(result.0, bagley.without_outlier(step, tolerance))
-  claim if step.size > 0 { result.0.size > 0 }
-  claim every sample in result.0 { step.has(sample) }
-  claim if result.1 is some(outlier) {
+// A step's samples that go on, and its outlier if it has one.
+data ScreenedStep { kept: List<Sample>, outlier: Outlier? }
+
+fn screen(step: [Sample], tolerance: Tolerance?) -> ScreenedStep {
+  claim identical(result.kept, bagley.without_outlier(step, tolerance))
+  claim if step.size > 0 { result.kept.size > 0 }
+  claim every sample in result.kept { step.has(sample) }
+  claim if result.outlier is some(outlier) {
     step.has(outlier.sample)
       and is_outlier_of(outlier, step, tolerance)
-      and not result.0.has(outlier.sample)
+      and not result.kept.has(outlier.sample)
   }
 
   claim every sample: Sample {
-    step.count_of(sample) - result.0.count_of(sample)
-      == if result.1 is some(outlier) and identical(outlier.sample, sample) { 1 } else { 0 }
+    step.count_of(sample) - result.kept.count_of(sample)
+      == if result.outlier is some(outlier) and identical(outlier.sample, sample) { 1 } else { 0 }
   }
 
   var kept = copy step
-  limit = tolerance else return (kept, none)
-  found = bagley.find_outlier(step, limit) else return (kept, none)
+  limit = tolerance else return ScreenedStep { kept, outlier: none }
+  found = bagley.find_outlier(step, limit) else return ScreenedStep { kept, outlier: none }
   proof bagley.outlier_is_not_kept(found.at, step, limit)
 
   outlier = Outlier { sample: kept.remove(found.at), miss: found.miss }
-  (kept, outlier)
+  ScreenedStep { kept, outlier }
 }
 
-fn remove_entrance_pressures(
-  samples: [Sample],
-  tolerance: Tolerance?,
-) -> (List<Point>, List<Omission>, List<Outlier>) {
-  claim are_points_of(result.0, samples, tolerance) and are_distinct(result.0)
-  claim every omission in result.1 {
+// Each step of a batch is a point or an omission, and may have an outlier besides.
+data FittedSteps { points: List<Point>, omissions: List<Omission>, outliers: List<Outlier> }
+
+// Groups the samples into steps, sets aside each one's outlier, and applies the Bagley correction
+// to the rest.
+fn screen_and_fit_steps(samples: [Sample], tolerance: Tolerance?) -> FittedSteps {
+  claim are_points_of(result.points, samples, tolerance) and are_distinct(result.points)
+  claim every omission in result.omissions {
     is_whole_step(omission.samples, omission.condition, samples, tolerance)
       and omission.reason is :bagley(problem)
       and bagley.is_problem_of(problem, omission.samples, tolerance)
   }
 
   claim every sample in samples {
-    times_in_points(sample, result.0) + times_omitted(sample, result.1) == 1
+    times_in_points(sample, result.points) + times_omitted(sample, result.omissions) == 1
   }
 
   claim every sample in samples {
-    is_reported_if_negative(sample, samples, tolerance, result.1)
+    is_reported_if_negative(sample, samples, tolerance, result.omissions)
   }
 
-  claim every outlier in result.2 { is_true_outlier(outlier, samples, tolerance) }
+  claim every outlier in result.outliers { is_true_outlier(outlier, samples, tolerance) }
   claim every sample in samples {
-    times_in_outliers(sample, result.2) == count_not_kept(sample, samples, tolerance)
+    times_in_outliers(sample, result.outliers) == count_not_kept(sample, samples, tolerance)
   }
 
   var points = List<Point>(), omissions = List<Omission>(), outliers = List<Outlier>()
@@ -226,8 +230,8 @@ fn remove_entrance_pressures(
         }
     }
 
-    (kept, removed) = screen(group, tolerance)
-    if removed is some(outlier) { outliers.push(outlier) }
+    ScreenedStep { kept, outlier } = screen(group, tolerance)
+    if outlier is some(found) { outliers.push(found) }
 
     point = bagley.correct(condition, kept, tolerance) catch problem {
       omissions.push(Omission { condition, samples: kept, reason: :bagley(problem) })
@@ -237,7 +241,7 @@ fn remove_entrance_pressures(
     points.push(point)
   }
 
-  (points, omissions, outliers)
+  FittedSteps { points, omissions, outliers }
 }
 
 pub fn of_samples(samples: [Sample], tolerance: Tolerance? = none) -> Curves {
@@ -298,7 +302,7 @@ pub fn of_samples(samples: [Sample], tolerance: Tolerance? = none) -> Curves {
     result.corrected[i - 1].point.condition < result.corrected[i].point.condition
   }
 
-  var (points, omissions, outliers) = remove_entrance_pressures(samples, tolerance)
+  var FittedSteps { points, omissions, outliers } = screen_and_fit_steps(samples, tolerance)
   points.sort_by(point => point.condition)
   prove are_distinct(points)
   prove rabinowitsch.is_in_order(points)

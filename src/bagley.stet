@@ -57,7 +57,10 @@ spec fn are_dies_of(dies: [Die], samples: [Sample]) -> Bool {
   }
 }
 
-spec fn has_two_lengths(samples: [Sample]) -> Bool {
+// Whether two of the dies differ in both serial and length. SPEC.md asks for two dies, and one
+// serial with two lengths is still one die. A batch never has that, but comparing the serials here
+// lets a Point keep the rule whatever samples it's given.
+spec fn has_two_unlike_dies(samples: [Sample]) -> Bool {
   any a in samples {
     any b in samples {
       a.setup.die.serial != b.setup.die.serial and a.setup.die.length != b.setup.die.length
@@ -67,7 +70,7 @@ spec fn has_two_lengths(samples: [Sample]) -> Bool {
 
 // There's only a line if the longest die is at least 1.2 times as long as the shortest.
 spec fn has_line(samples: [Sample]) -> Bool {
-  has_two_lengths(samples) and any short in samples {
+  has_two_unlike_dies(samples) and any short in samples {
     any long in samples { 10 * length_of(long) >= 12 * length_of(short) }
   }
 }
@@ -90,8 +93,8 @@ pub spec fn has_negative_entrance(samples: [Sample], tolerance: Tolerance?) -> B
 // Whether these samples really have this problem. No two problems can both apply.
 pub spec fn is_problem_of(problem: Problem, samples: [Sample], tolerance: Tolerance?) -> Bool {
   match problem {
-    :one_length => not has_two_lengths(samples)
-    :close_lengths => has_two_lengths(samples) and not has_line(samples)
+    :one_length => not has_two_unlike_dies(samples)
+    :close_lengths => has_two_unlike_dies(samples) and not has_line(samples)
     :scattered(percent) => has_line(samples)
       and not has_fitting_line(samples, tolerance)
       and is_worst_miss(percent, samples, line_through(samples))
@@ -203,16 +206,11 @@ fn Sums.of(samples: [Sample]) -> Sums {
 
   var sum_x = zero, sum_y = zero, sum_xx = zero, sum_xy = zero
   for at, sample in samples {
+    // Each sum is that of the samples before this one.
     invariant sum_x.value() == samples[..at].sum(s => length_of(s))
-
-    // The prover can find this one, but a reader would miss it.
-    invariant sum_y.value() == samples[..at].sum(s => pressure_of(s))
-
-    // The same goes for this one.
-    invariant sum_xx.value() == samples[..at].sum(s => length_of(s) * length_of(s))
-
-    // And for this one.
-    invariant sum_xy.value() == samples[..at].sum(s => length_of(s) * pressure_of(s))
+      and sum_y.value() == samples[..at].sum(s => pressure_of(s))
+      and sum_xx.value() == samples[..at].sum(s => length_of(s) * length_of(s))
+      and sum_xy.value() == samples[..at].sum(s => length_of(s) * pressure_of(s))
 
     x = Integer.from_int(sample.setup.die.length.units)
     y = Integer.from_int(sample.reading.pressure)
@@ -323,6 +321,7 @@ fn are_lengths_far_apart(dies: [Die]) -> Bool {
 }
 
 fn length_problem(dies: [Die]) -> Problem? {
+  // Serials are compared too, for the reason that's given at has_two_unlike_dies.
   if not dies.any(a => dies.any(b => a.serial != b.serial and a.length != b.length)) {
     return :one_length
   }

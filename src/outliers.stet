@@ -6,6 +6,8 @@ part of bagley
 // of its own pressure.
 pub data FoundOutlier { at: Size, miss: F64 }
 
+// Whether a line can be drawn through these samples at all, which is when its divisor isn't zero.
+// That's only arithmetic, so serials don't matter, as they do to a point in has_two_unlike_dies.
 spec fn has_different_lengths(samples: [Sample]) -> Bool {
   any a in samples {
     any b in samples { length_of(a) != length_of(b) }

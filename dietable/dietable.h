@@ -22,7 +22,10 @@ typedef struct {
 
 typedef enum { DT_FOUND, DT_NOT_LISTED, DT_LISTED_TWICE } dt_status;
 
-/* Returns NULL, and sets errno, if the file can't be read. */
+/* Loads a table from a file. Returns NULL, and sets errno, if the file can't be read.
+ *
+ * It stays because SPEC.md asks for a library that loads a file. The capillary program calls
+ * dt_load_contents instead, so that a reload after a crash doesn't depend on the file. */
 dt_table *dt_load(const char *path);
 
 /* Loads a table from its file's contents. Returns NULL, and sets errno, if memory runs out. */

@@ -1,5 +1,9 @@
 #!/usr/bin/env python3
-"""Corrects a large batch of simulated power-law melts, and compares it with their true viscosity.
+"""Corrects a large batch of simulated power-law melts, in three trials:
+
+1. The rows have to match the melts' true flow.
+2. With a third of the table's lengths wrong, giving the true ones has to change nothing.
+3. With copies of a third of the runs as well, each has to be reported, and no row may change.
 
 The pressures come from the exact flow of such a melt through a tube, and each point has readings
 from three barrels. The library crashes about once every 50 melts. To try another size, pass the
@@ -13,6 +17,7 @@ import subprocess
 import sys
 
 MELTS = int(sys.argv[1]) if len(sys.argv) > 1 else 1000
+DAMAGED = range(0, MELTS, 50)  # These melts also have a run on a damaged entry.
 BORES = [1, 2]
 RATIOS = [5, 10, 30]
 BARRELS = {5: 15, 10: 9.55, 30: 20}  # Each ratio is run on a different rheometer.
@@ -36,64 +41,83 @@ def write_run(melt, serial, bore, ratio):
             run.write(f"{speed} {stress * (4 * ratio + 7) / 1e6}\n")
 
 
-os.mkdir("runs")
-with open("dies.txt", "w") as table:
-    for melt in range(MELTS):
-        for bore in BORES:
-            for ratio in RATIOS:
-                table.write(f"D{melt}-{bore}-{ratio} {bore} {bore * ratio}\n")
-                write_run(melt, f"D{melt}-{bore}-{ratio}", bore, ratio)
-    damaged = range(0, MELTS, 50)
-    for melt in damaged:
-        table.write(f"BAD{melt} 1 ??\n")
-        write_run(melt, f"BAD{melt}", 1, 5)
+def write_batch():
+    os.mkdir("runs")
+    with open("dies.txt", "w") as table:
+        for melt in range(MELTS):
+            for bore in BORES:
+                for ratio in RATIOS:
+                    table.write(f"D{melt}-{bore}-{ratio} {bore} {bore * ratio}\n")
+                    write_run(melt, f"D{melt}-{bore}-{ratio}", bore, ratio)
+        for melt in DAMAGED:
+            table.write(f"BAD{melt} 1 ??\n")
+            write_run(melt, f"BAD{melt}", 1, 5)
 
-command = [os.environ["PROGRAM"], "--dies", "dies.txt", "runs"]
-result = subprocess.run(command, capture_output=True, text=True)
-reports = [line for line in result.stderr.splitlines() if line.startswith("capillary:")]
-assert result.returncode == 1, result.returncode
-assert len(reports) == len(damaged) and all("crashed on die BAD" in line for line in reports)
 
-rows = list(csv.DictReader(result.stdout.splitlines()))
-assert len(rows) == MELTS * len(BORES) * len(FLOWS), len(rows)
-for row in rows:
-    consistency, n = power_law(int(row["melt"]))
-    rate = float(row["true_rate_per_s"])
-    expected = {
-        "power_law_slope": n,
-        "viscosity_pa_s": consistency * rate ** (n - 1),
-        "wall_stress_kpa": consistency * rate**n / 1e3,
-        "entrance_pressure_mpa": 7 * consistency * rate**n / 1e6,
-    }
-    for column, value in expected.items():
-        assert math.isclose(float(row[column]), value, rel_tol=1e-4), (column, value, row)
-    assert row["dies"].split() == [f"D{row['melt']}-{row['bore_mm']}-{ratio}" for ratio in RATIOS]
+def correct(options):
+    """Returns the CSV and the reports. The damaged entries always make the exit code 1."""
+    command = [os.environ["PROGRAM"], "--dies", "dies.txt", "runs", *options]
+    result = subprocess.run(command, capture_output=True, text=True)
+    assert result.returncode == 1, result.returncode
+    reports = [line for line in result.stderr.splitlines() if line.startswith("capillary:")]
+    return result.stdout, reports
 
-# With a table that has a third of the lengths wrong, giving the true ones gives the same answers.
-with open("dies.txt") as table:
-    entries = [line.split() for line in table]
-with open("dies.txt", "w") as table:
-    for serial, bore, length in entries:
-        if serial.endswith("-10"):
-            command.append(f"--length={serial}={length}")
-            length = 77
-        table.write(f"{serial} {bore} {length}\n")
 
-reground = subprocess.run(command, capture_output=True, text=True)
-assert reground.returncode == 1, reground.returncode
-assert reground.stdout == result.stdout
-assert [line for line in reground.stderr.splitlines() if line.startswith("capillary:")] == reports
+def expect_true_flow(sheet):
+    rows = list(csv.DictReader(sheet.splitlines()))
+    assert len(rows) == MELTS * len(BORES) * len(FLOWS), len(rows)
+    for row in rows:
+        consistency, n = power_law(int(row["melt"]))
+        rate = float(row["true_rate_per_s"])
+        expected = {
+            "power_law_slope": n,
+            "viscosity_pa_s": consistency * rate ** (n - 1),
+            "wall_stress_kpa": consistency * rate**n / 1e3,
+            "entrance_pressure_mpa": 7 * consistency * rate**n / 1e6,
+        }
+        for column, value in expected.items():
+            assert math.isclose(float(row[column]), value, rel_tol=1e-4), (column, value, row)
+        dies = [f"D{row['melt']}-{row['bore_mm']}-{ratio}" for ratio in RATIOS]
+        assert row["dies"].split() == dies
 
-# Copies of a third of the runs change no row. They sort first, so the originals are left out.
-copies = []
-for name in sorted(os.listdir("runs")):
-    if name.endswith("-30.run"):
-        shutil.copy(f"runs/{name}", f"runs/+{name}")
-        reason = f"it has the same header and readings as +{name}"
-        copies.append(f"capillary: {name}: run left out: {reason}")
 
-copied = subprocess.run(command, capture_output=True, text=True)
-assert copied.returncode == 1, copied.returncode
-assert copied.stdout == result.stdout
-lines = [line for line in copied.stderr.splitlines() if line.startswith("capillary:")]
-assert lines == sorted(reports + copies)
+def spoil_lengths():
+    """Makes a third of the table's lengths wrong, and returns options that give the true ones."""
+    options = []
+    with open("dies.txt") as table:
+        entries = [line.split() for line in table]
+    with open("dies.txt", "w") as table:
+        for serial, bore, length in entries:
+            if serial.endswith("-10"):
+                options.append(f"--length={serial}={length}")
+                length = 77
+            table.write(f"{serial} {bore} {length}\n")
+    return options
+
+
+def copy_runs():
+    """Copies a third of the runs, and returns the reports that are due. The copies' names sort
+    first, so it's the originals that are left out.
+    """
+    reports = []
+    for name in sorted(os.listdir("runs")):
+        if name.endswith("-30.run"):
+            shutil.copy(f"runs/{name}", f"runs/+{name}")
+            reason = f"it has the same header and readings as +{name}"
+            reports.append(f"capillary: {name}: run left out: {reason}")
+    return reports
+
+
+# 1. The true flow.
+write_batch()
+sheet, crashes = correct([])
+expect_true_flow(sheet)
+assert len(crashes) == len(DAMAGED) and all("crashed on die BAD" in line for line in crashes)
+
+# 2. Given lengths.
+true_lengths = spoil_lengths()
+assert correct(true_lengths) == (sheet, crashes)
+
+# 3. Copies.
+copies = copy_runs()
+assert correct(true_lengths) == (sheet, sorted(crashes + copies))

@@ -323,41 +323,51 @@ fn model(readings: [ModelReading], tolerance: Int?) -> List<(ModelPoint, F64)> {
   corrected
 }
 
+// Draws the melt, die and speed of each reading. `draw_pressure` is given its die, that die's true
+// length, and a factor that rises with its speed.
+fn draw_readings(
+  count: Int,
+  true_lengths: [Int],
+  edit rng: random.Rng,
+  draw_pressure: fn(ModelDie, Int, Int, edit random.Rng) -> Int,
+) -> List<ModelReading> {
+  var readings = List<ModelReading>()
+  for _ in 0..count {
+    die = ModelDie.all[rng.below(ModelDie.all.size)]
+    length = true_lengths[Int(die)]
+    speed = ModelSpeed.all[rng.below(ModelSpeed.all.size)]
+    pressure = draw_pressure(die, length, 3 + Int(speed), edit rng)
+    readings.push(ModelReading { melt: Melt.all[rng.below(2)], die, length, speed, pressure })
+  }
+
+  readings
+}
+
+const listed_lengths: List<Int> = ModelDie.all.map(die => die.length)
+
+// The noise is near the tests' tolerances, and about one reading in eight is far off.
+fn draw_percent(edit rng: random.Rng) -> Int {
+  if rng.below(8) == 0 { 50 + rng.below(100) } else { 98 + rng.below(5) }
+}
+
 // Pressures are a plausible curve plus noise that's large enough to spoil some points.
 test "matches a slow model" (seed: u32, size: u8) {
-  var rng = random.new(seed), readings = List<ModelReading>()
-  for _ in 0..Int(size) % 160 {
-    die = ModelDie.all[rng.below(ModelDie.all.size)]
-    speed = ModelSpeed.all[rng.below(ModelSpeed.all.size)]
-    pressure = (3 + Int(speed)) * (2 + die.length / die.bore) + rng.below(25)
-    readings.push(ModelReading {
-      melt: Melt.all[rng.below(2)],
-      die,
-      length: die.length,
-      speed,
-      pressure,
-    })
-  }
+  var rng = random.new(seed)
+  readings = draw_readings(
+    Int(size) % 160,
+    listed_lengths,
+    edit rng,
+    (die, length, factor, edit noise) => { factor * (2 + length / die.bore) + noise.below(25) },
+  )
 
   expect_model(readings, none, edit rng)
 }
 
-// Here the noise is near the tolerance, and about one reading in eight is far off.
 test "matches a slow model, with a tolerance" (seed: u32, size: u8) {
-  var rng = random.new(seed), readings = List<ModelReading>()
-  for _ in 0..Int(size) {
-    die = ModelDie.all[rng.below(ModelDie.all.size)]
-    speed = ModelSpeed.all[rng.below(ModelSpeed.all.size)]
-    percent = if rng.below(8) == 0 { 50 + rng.below(100) } else { 98 + rng.below(5) }
-    pressure = (3 + Int(speed)) * (2 + die.length / die.bore) * percent
-    readings.push(ModelReading {
-      melt: Melt.all[rng.below(2)],
-      die,
-      length: die.length,
-      speed,
-      pressure,
-    })
-  }
+  var rng = random.new(seed)
+  readings = draw_readings(size, listed_lengths, edit rng, (die, length, factor, edit noise) => {
+    factor * (2 + length / die.bore) * draw_percent(edit noise)
+  })
 
   expect_model(readings, each(1, 3, 10), edit rng)
 }
@@ -365,7 +375,7 @@ test "matches a slow model, with a tolerance" (seed: u32, size: u8) {
 // About half of the dies have another length, which may make or part twins, or change their order.
 // Some of those are longer than the table's.
 test "matches a slow model, with given lengths" (seed: u32, size: u8) {
-  var rng = random.new(seed), readings = List<ModelReading>(), given: Lengths = Map()
+  var rng = random.new(seed), given: Lengths = Map()
   true_lengths = ModelDie.all.map(die => {
     if rng.below(2) == 0 { return die.length }
     length = die.bore + 1 + rng.below(20)
@@ -373,14 +383,9 @@ test "matches a slow model, with given lengths" (seed: u32, size: u8) {
     length
   })
 
-  for _ in 0..Int(size) {
-    die = ModelDie.all[rng.below(ModelDie.all.size)]
-    length = true_lengths[Int(die)]
-    speed = ModelSpeed.all[rng.below(ModelSpeed.all.size)]
-    percent = if rng.below(8) == 0 { 50 + rng.below(100) } else { 98 + rng.below(5) }
-    pressure = (3 + Int(speed)) * (2 * die.bore + length) * percent
-    readings.push(ModelReading { melt: Melt.all[rng.below(2)], die, length, speed, pressure })
-  }
+  readings = draw_readings(size, true_lengths, edit rng, (die, length, factor, edit noise) => {
+    factor * (2 * die.bore + length) * draw_percent(edit noise)
+  })
 
   expect_model(readings, each(none, 3), edit rng, given)
 }

@@ -28,6 +28,8 @@ claim before curves.of_samples(samples, _) {
   any batch.gather(_, _, _, _) returned gathered { samples == gathered.samples }
 }
 
+claim never uses batch.read_samples except [batch.gather]
+
 // Applies the Bagley and Rabinowitsch corrections to the .run files in FOLDER, and prints CSV.
 data Options {
   folder: cli.File,

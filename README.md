@@ -98,17 +98,17 @@ Four more columns then describe the readings that each point used. A wide margin
 ## What's proved, and what's only tested
 These rules are proved for every batch that finishes. The proofs don't rule out a panic, or running out of memory.
 - Every run in the folder is tried. Once it has been read and its die found, it's accepted exactly when its header, barrel and any given length suit that die and it isn't a copy. Its die is the one that the library returned, with any given length.
-- Every reading of an accepted run ends up in exactly one place: in a point, in a step that's left out for a true reason, or left out as an outlier.
+- Every reading in an accepted run's file ends up in exactly one place: in a point, in a step that's left out for a true reason, or left out as an outlier.
 - A point uses the readings of one melt, bore and step. They come from at least two dies whose lengths are far enough apart, and it names just those dies. With a tolerance, they fit their line.
 - A point's entrance pressure and wall stress are those of the exact least-squares line, and that entrance pressure isn't negative. Its slope comes from the nearest usable steps that are far enough away. Its worst miss is the largest, and its margins follow the formulas in src/certainty.stet.
 - Each point has a row with those values, and whatever is left out gets a report. The batch counts as a success exactly when nothing was left out, unused or lost.
 
-Two things are checked as the program runs, and the proofs rest on them. Each die that the library returns has a positive bore and is longer than that bore, and no entrance pressure is negative once it's rounded.
+Two things are checked as the program runs, and the proofs about dies rest on the first. Each die that the library returns has a positive bore and is longer than that bore, and no entrance pressure is negative once it's rounded.
 
 The rest is only tested, partly against a slow model and the exact flow of power-law melts:
 - No proof covers a point's apparent rate, true rate or viscosity, the mean rates that go into its slope, or the size of rounding errors. Nor is it proved that the margins are the most that a value could change, or that a copy changes no digit of a row.
-- Only tests show that the options and files are read correctly, and that every well-formed run is accepted.
+- Only tests cover reading the options, opening the files in the right order, turning text into numbers, and accepting every well-formed run.
 - Only tests show that the C library answers with what the table says, and that the batch recovers from its crashes, whatever has happened to the table's file.
-- Only tests cover how rows and reports are ordered, worded and written, the melt and bore that a row shows, and the exit codes.
+- Only tests cover how rows and reports are ordered and written, the melt and bore that a row shows, most of what a report says, and the exit codes.
 
 `stet prove --list-claims` lists the exact claims, and `stet test --scripts` runs the tests. NOTES.md has the finer rules, and src/end_to_end/batches.tests shows how to add a test of the whole program.

@@ -1,11 +1,12 @@
 // Words the results: CSV for the corrected points, and a sentence for whatever is left out.
+// `warn` writes such a sentence to standard error.
 
 import csv
 import printf
 import system
 import ./bagley { Point }
 import ./calibrations
-import ./curves { Outlier, Omission, Reason }
+import ./curves { Omission, Outlier, Reason }
 import ./die_table { Die, Millimeters }
 import ./rabinowitsch { Corrected }
 import ./refusals { Refusal }
@@ -120,7 +121,6 @@ pub fn sheet(points: [Corrected], tolerance: Tolerance? = none) -> Text {
   writer.take_text()
 }
 
-// Writes one report to standard error.
 pub fn warn(message: Str) {
   claim Log.line.calls.size == 1
 
